@@ -1,0 +1,21 @@
+// The people who live in the cul-de-sac.
+
+// How someone takes a bump from a green neighbor.
+pub type Temper = impressionable | stubborn | contented
+
+// Gus owns the new mower. House numbers settle ties between collisions.
+pub table Person | house: Int | title: Str | temper: Temper {
+  gus            | 1          | "Gus"      | :impressionable
+  ada            | 2          | "Ada"      | :impressionable
+  ben            | 3          | "Ben"      | :impressionable
+  cleo           | 4          | "Cleo"     | :impressionable
+  grandma        | 5          | "Grandma"  | :contented
+  dev            | 6          | "Dev"      | :impressionable
+  elsa           | 7          | "Elsa"     | :impressionable
+  hank           | 8          | "Hank"     | :stubborn
+  iris           | 9          | "Iris"     | :stubborn
+}
+
+claim every one: Person {
+  every other: Person { one == other or one.house != other.house }
+}
