@@ -1,0 +1,146 @@
+// Slides the pucks from one collision to the next.
+//
+// Time is counted in ticks. Friction slows every puck by the same proportion, so they all stop
+// together, and ticks can be spaced so that each puck keeps a steady velocity between collisions.
+// That makes every collision the root of an equation, whatever the frame rate. Playback supplies
+// the slowing down.
+import ./people { Person }
+import ./street { Wall }
+import ./vector { Vector }
+
+pub const ticks_per_slide = 1_000_000
+
+// A puck that skims the bend can bounce almost without end, so after this many everything stops.
+const most_impacts = 2000
+
+pub type Tick = Int where 0 <= it < ticks_per_slide
+pub data Puck { key person: Person, position: Vector, velocity: Vector = Vector {} }
+pub type Obstacle = neighbor(Person) | wall(Wall)
+pub data Impact { tick: Tick, person: Person, obstacle: Obstacle }
+
+// The pucks as they leave an impact, or as they're struck.
+pub data Frame { tick: Tick, pucks: List<Puck> }
+
+// One shot from start to finish. There's a frame for the strike, and then one for each impact.
+pub data Slide { frames: List<Frame>, impacts: List<Impact>, resting: List<Puck> }
+
+pub fn slide(pucks: [Puck], limit: Int = most_impacts) -> Slide {
+  claim terminates
+  claim every i in 1..result.impacts.size { result.impacts[i - 1].tick <= result.impacts[i].tick }
+
+  var frame = Frame { tick: 0, pucks }
+  var frames: List<Frame> = [frame], impacts = List<Impact>()
+  for _ in 0..limit {
+    impact = first_of(frame.coming_impacts())
+      else return Slide { frames, impacts, resting: at_rest(frame.pucks_at(ticks_per_slide)) }
+
+    frame = frame.after(impact)
+    frames.push(frame)
+    impacts.push(impact)
+  }
+
+  resting = at_rest(frame.pucks)
+  frames.push(Frame { tick: frame.tick, pucks: resting })
+  Slide { frames, impacts, resting }
+}
+
+// The impact to deal with next: the earliest. Among those in the same tick, it's the one with the
+// lowest house number, and then the lowest other house number, with walls after people.
+pub fn first_of(impacts: [Impact]) -> Impact? {
+  claim (result is none) == impacts.is_empty()
+  claim if result is some(first) {
+    impacts.has(first) and every other in impacts { other == first or goes_before(first, other) }
+  }
+
+  impacts.min_by(impact => (impact.tick, impact.person.house, impact.obstacle.rank()))
+}
+
+spec fn goes_before(one: Impact, other: Impact) -> Bool {
+  if one.tick != other.tick { return one.tick < other.tick }
+  if one.person != other.person { return one.person.house < other.person.house }
+  match (one.obstacle, other.obstacle) {
+    (:neighbor(a), :neighbor(b)) => a.house < b.house
+    (:neighbor(_), :wall(_)) => true
+    (:wall(_), :neighbor(_)) => false
+    (:wall(a), :wall(b)) => Int(a) < Int(b)
+  }
+}
+
+fn Obstacle.rank(self) -> Int {
+  match self {
+    :neighbor(person) => person.house
+    :wall(wall) => 100 + Int(wall)
+  }
+}
+
+// Every impact that would happen before the slide ends, if nothing else got in its way. A pair of
+// pucks is listed under the lower house number.
+fn Frame.coming_impacts(self) -> List<Impact> {
+  claim every impact in result { impact.tick >= @tick }
+
+  var impacts = List<Impact>()
+  for puck in @pucks {
+    for other in @pucks {
+      if other.person.house <= puck.person.house { continue }
+      tick = @tick_after(puck.time_to_meet(other)) else continue
+      impacts.push(Impact { tick, person: puck.person, obstacle: :neighbor(other.person) })
+    }
+
+    for wall in Wall.all {
+      tick = @tick_after(wall.time_to_hit(puck.position, puck.velocity)) else continue
+      impacts.push(Impact { tick, person: puck.person, obstacle: :wall(wall) })
+    }
+  }
+
+  impacts
+}
+
+// This rounds down, so pucks bounce just short of touching and never overlap.
+fn Frame.tick_after(self, wait: F64?) -> Tick? {
+  Tick.of(@tick + (try wait).floor().to_int_clamped(0, ticks_per_slide))
+}
+
+fn Puck.time_to_meet(self, other: Puck) -> F64? {
+  street.time_to_meet(
+    @position - other.position,
+    @velocity - other.velocity,
+    2.0 * street.puck_radius,
+  )
+}
+
+fn Frame.pucks_at(self, tick: Int) -> List<Puck> {
+  @pucks.map(puck => Puck { ..puck, position: puck.position + puck.velocity * F64(tick - @tick) })
+}
+
+fn Frame.after(self, impact: Impact) -> Frame {
+  moved = @pucks_at(impact.tick)
+  pucks = moved.map(puck => Puck { ..puck, velocity: puck.velocity_after(impact, moved) })
+  Frame { tick: impact.tick, pucks }
+}
+
+fn Puck.velocity_after(self, impact: Impact, pucks: [Puck]) -> Vector {
+  match impact.obstacle {
+    :wall(wall) if @person == impact.person => wall.rebound(@position, @velocity)
+    :neighbor(other) if @person == impact.person => @rebound(puck_of(pucks, other))
+    :neighbor(other) if @person == other => @rebound(puck_of(pucks, impact.person))
+    else => @velocity
+  }
+}
+
+// Pucks all weigh the same, except that Grandma doesn't budge.
+fn Puck.rebound(self, other: Puck) -> Vector {
+  share = if @person == :grandma { 0.0 } else if other.person == :grandma { 2.0 } else { 1.0 }
+  @velocity - (@velocity - other.velocity).along(@position - other.position) * share
+}
+
+fn at_rest(pucks: [Puck]) -> List<Puck> { pucks.map(puck => Puck { ..puck, velocity: Vector {} }) }
+
+pub fn puck_of(pucks: [Puck], person: Person) -> Puck {
+  pucks.first_where(puck => puck.person == person) else panic("{person.title} isn't on the street")
+}
+
+pub fn Slide.pucks_at(self, tick: Int) -> List<Puck> {
+  if tick >= ticks_per_slide { return @resting }
+  frame = @frames.last_where(frame => frame.tick <= tick) else panic("the slide hadn't begun")
+  frame.pucks_at(tick)
+}
