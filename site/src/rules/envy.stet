@@ -105,3 +105,14 @@ pub fn History.record(edit self, bump: Bump) {
   @bumps.push(bump)
   if change is some(made) { @changes.push(made) }
 }
+
+pub fn History.record_all(edit self, bumps: [Bump]) {
+  proved require every i in 1..bumps.size { bumps[i - 1].time <= bumps[i].time }
+  proved require every earlier in @bumps {
+    every bump in bumps { earlier.time <= bump.time }
+  }
+
+  claim @bumps == old @bumps + bumps
+
+  for bump in bumps { @record(bump) }
+}

@@ -1,0 +1,117 @@
+// One try at a puzzle: the shots taken so far, and all that came of them.
+import ./aim { Aim }
+import ./envy { Bump, Change, History, mood_after }
+import ./physics { Impact, Puck, Slide, ticks_per_slide }
+import ./puzzle { Puzzle }
+
+pub data Shot { aim: Aim, slide: Slide }
+pub type Outcome = open | solved | spoiled(slip: Change) | everyone_cured | out_of_shots
+
+// Time runs on from one shot to the next, and each shot takes `ticks_per_slide`.
+pub type Attempt {
+  pub readonly puzzle: Puzzle,
+  pub readonly shots: List<Shot>,
+  pub readonly history: History,
+}
+  claim @shots.size <= @puzzle.shot_limit()
+  claim every bump in @history.bumps { bump.time < @shots.size * ticks_per_slide }
+
+pub fn Attempt.new(puzzle: Puzzle) -> Attempt {
+  claim result.shots.is_empty() and result.history.changes.is_empty()
+
+  Attempt { puzzle, shots: [], history: History() }
+}
+
+pub fn Attempt.outcome(self) -> Outcome {
+  claim (result == :solved) == @puzzle.goal.is_met_by(@history.changes)
+  claim if result is :spoiled(slip) { @history.changes.has(slip) }
+  claim if result == :open { @shots.size < @puzzle.shot_limit() }
+
+  changes = @history.changes
+  if @puzzle.goal.is_met_by(changes) { return :solved }
+  if @puzzle.goal.judge(changes).slip is some(slip) { return :spoiled(slip) }
+  if @puzzle.pucks.all(puck => mood_after(changes, puck.person) != :green) {
+    return :everyone_cured
+  }
+
+  if @shots.size < @puzzle.shot_limit() { :open } else { :out_of_shots }
+}
+
+// Strikes Gus, unless the attempt is already over.
+pub fn Attempt.shoot(edit self, aim: Aim) {
+  spec start = old @shots.size * ticks_per_slide
+  claim if old @outcome() != :open { identical(self, old self) }
+
+  // The history gains exactly this shot's collisions between pucks, in the order they happened.
+  claim if old @outcome() == :open {
+    @shots.size == old @shots.size + 1
+      and @history.bumps == old @history.bumps + collisions(@shots[@shots.size - 1].slide, start)
+  }
+
+  if @outcome() != :open { return }
+  slide = @slide_for(aim)
+  @history.record_all(bumps_in(slide, @end_time()))
+  @shots.push(Shot { aim, slide })
+}
+
+spec fn collisions(slide: Slide, start: Int) -> [Bump] {
+  slide.impacts.filter_map(impact => bump_of(impact, start))
+}
+
+fn bumps_in(slide: Slide, start: Int) -> List<Bump> {
+  proved require every i in 1..slide.impacts.size {
+    slide.impacts[i - 1].tick <= slide.impacts[i].tick
+  }
+
+  claim result == collisions(slide, start)
+  claim every bump in result { start <= bump.time < start + ticks_per_slide }
+  claim every i in 1..result.size { result[i - 1].time <= result[i].time }
+
+  slide.impacts.filter_map(impact => bump_of(impact, start))
+}
+
+fn bump_of(impact: Impact, start: Int) -> Bump? {
+  :neighbor(second) = impact.obstacle else return none
+  Bump { time: start + impact.tick, first: impact.person, second }
+}
+
+// How the pucks would slide if this shot were taken next.
+pub fn Attempt.slide_for(self, aim: Aim) -> Slide {
+  velocity = aim.journey() / F64(ticks_per_slide)
+  physics.slide(@pucks_at(@end_time())
+    .map(puck => if puck.person == :gus { Puck { ..puck, velocity } } else { puck }))
+}
+
+// The attempt as it was before its latest shot.
+pub fn Attempt.taken_back(self) -> Attempt { played(@puzzle, @aims()[..max(@shots.size - 1, 0)]) }
+
+pub fn played(puzzle: Puzzle, aims: [Aim]) -> Attempt {
+  var attempt = Attempt(puzzle)
+  for aim in aims { attempt.shoot(aim) }
+  attempt
+}
+
+pub fn Attempt.aims(self) -> List<Aim> { @shots.map(shot => shot.aim) }
+pub fn Attempt.end_time(self) -> Int { @shots.size * ticks_per_slide }
+
+pub fn Attempt.pucks_at(self, time: Int) -> List<Puck> {
+  if @shots.get(time / ticks_per_slide) is some(shot) {
+    return shot.slide.pucks_at(time % ticks_per_slide)
+  }
+
+  @shots.last()?.slide.resting else @puzzle.pucks
+}
+
+pub fn Attempt.changes_before(self, time: Int) -> List<Change> {
+  claim if time >= @end_time() { result == @history.changes }
+
+  @history.changes.filter(change => change.time < time)
+}
+
+// A win at par or better gets three stars, and each extra shot costs one.
+pub fn Attempt.stars(self) -> Int {
+  claim if @outcome() == :solved { 1 <= result <= 3 } else { result == 0 }
+  claim (result == 3) == (@outcome() == :solved and @shots.size <= @puzzle.par())
+
+  if @outcome() == :solved { 3 - max(@shots.size - @puzzle.par(), 0) } else { 0 }
+}

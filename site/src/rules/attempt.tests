@@ -1,0 +1,58 @@
+import ./judge { Goal }
+import ./puzzle { stand }
+
+// Gus, Ada and Ben stand in a line, 200 apart, and Grandma is off to Gus's right.
+fn line_up(goal: Goal) -> Puzzle {
+  Puzzle {
+    title: "",
+    story: "",
+    pucks: [
+      stand(:gus, 0.0, 200.0), stand(:ada, 0.0, 0.0), stand(:ben, 0.0, -200.0),
+      stand(:grandma, 150.0, 200.0),
+    ],
+    goal,
+    solution: [Aim(0.0, 20)],
+  }
+}
+
+const in_line = line_up(Goal { order: [:ada, :ben] })
+const dither = Aim(-90.0, 5)
+
+test "a shot that turns everyone in order wins three stars" {
+  attempt = played(in_line, [Aim(0.0, 20)])
+  expect attempt.outcome() == :solved and attempt.stars() == 3
+
+  // Of the 320 that the shot travels, Gus covers 146 and then Ada covers 146.
+  expect attempt.history.changes.map(change => (change.who, change.by, change.time / 1000))
+    == [(:ada, :gus, 456), (:ben, :ada, 912)]
+}
+
+test "colors and places carry over to the next shot, which costs a star" {
+  var attempt = played(in_line, [Aim(0.0, 10)])
+  expect attempt.outcome() == :open and attempt.stars() == 0
+  attempt.shoot(Aim(0.0, 20))
+  expect attempt.outcome() == :solved and attempt.stars() == 2
+  expect attempt.changes_before(ticks_per_slide).map(change => change.who) == [:ada]
+}
+
+test "the wrong order spoils the attempt, and no more shots are taken" {
+  attempt = played(line_up(Goal { order: [:ben, :ada] }), [Aim(0.0, 20), dither])
+  expect attempt.outcome() is :spoiled(slip) and slip.who == :ada
+  expect attempt.shots.size == 1
+}
+
+test "the attempt is over when nobody is left green" {
+  expect played(in_line, [Aim(90.0, 10)]).outcome() == :everyone_cured
+}
+
+test "there are two shots to spare" {
+  expect played(in_line, [dither, dither]).outcome() == :open
+  attempt = played(in_line, [dither, dither, dither, dither])
+  expect attempt.outcome() == :out_of_shots and attempt.shots.size == 3
+}
+
+test "taking a shot back leaves no trace of it" {
+  expect played(in_line, [Aim(0.0, 10), Aim(0.0, 20)]).taken_back()
+    == played(in_line, [Aim(0.0, 10)])
+  expect Attempt(in_line).taken_back() == Attempt(in_line)
+}

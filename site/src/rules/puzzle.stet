@@ -1,0 +1,18 @@
+import ./aim { Aim }
+import ./judge { Goal }
+import ./people { Person }
+import ./physics { Puck }
+import ./vector { Vector }
+
+// `solution` is a known way to do it, and the number of shots in it is the par.
+pub data Puzzle { title: Text, story: Text, pucks: List<Puck>, goal: Goal, solution: List<Aim> }
+
+const spare_shots = 2
+
+pub fn Puzzle.par(self) -> Int { @solution.size }
+pub fn Puzzle.shot_limit(self) -> Int { @par() + spare_shots }
+
+pub fn Puzzle.has(self, person: Person) -> Bool { @pucks.any(puck => puck.person == person) }
+
+// A puck that stands still.
+pub fn stand(person: Person, x: F64, y: F64) -> Puck { Puck { person, position: Vector { x, y } } }
