@@ -16,3 +16,5 @@ pub fn Puzzle.has(self, person: Person) -> Bool { @pucks.any(puck => puck.person
 
 // A puck that stands still.
 pub fn stand(person: Person, x: F64, y: F64) -> Puck { Puck { person, position: Vector { x, y } } }
+
+pub const gus_at_the_mouth: Puck = stand(:gus, 0.0, 300.0)

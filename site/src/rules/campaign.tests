@@ -1,0 +1,22 @@
+import ./attempt { played }
+
+test "each puzzle's solution wins at par, with room for an unsteady hand on the last shot" {
+  puzzle = puzzles[each(0..puzzles.size)]
+  var aims = puzzle.solution
+  last = aims.pop() else panic("{puzzle.title} has no solution")
+  aims.push(Aim(last.degrees + each(-0.5, 0.0, 0.5), last.power + each(-1, 0, 1)))
+  attempt = played(puzzle, aims)
+  expect attempt.stars() == 3 and attempt.shots.size == puzzle.par()
+}
+
+test "each puzzle is laid out properly" {
+  puzzle = puzzles[each(0..puzzles.size)]
+  expect puzzles.count(other => other.title == puzzle.title) == 1
+  expect (puzzle.goal.order + puzzle.goal.spared).all(person => puzzle.has(person))
+  for i, puck in puzzle.pucks {
+    expect puck.person == :gus or puck.position.length() < 273.0
+    for other in puzzle.pucks[..i] {
+      expect other.person != puck.person and (puck.position - other.position).length() > 54.0
+    }
+  }
+}
