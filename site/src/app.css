@@ -1,0 +1,29 @@
+.game {
+  --board-size: clamp(26rem, min(100dvh - 5.5rem, 100vw - 29rem), 62rem);
+  width: fit-content;
+  margin-inline: auto;
+  padding: 0 1.25rem 1rem;
+}
+
+header { display: flex; align-items: center; gap: 0.25rem; height: 4.25rem }
+h1 { margin: 0 auto 0 0; color: var(--primary-text); font-size: 2rem; white-space: nowrap }
+h1 span { color: var(--foreground); font-size: 0.75em; font-style: italic; font-weight: 400 }
+
+main {
+  display: grid;
+  grid-template:
+    "stage brief" auto
+    "stage side" minmax(0, 1fr) / var(--board-size) 25rem;
+  gap: 0.75rem 1.5rem;
+  height: max(var(--board-size), 38rem);
+}
+
+.brief { grid-area: brief }
+.stage { grid-area: stage; position: relative; align-self: start }
+
+@media (max-width: 880px) {
+  .game { width: auto; max-width: 40rem; padding-inline: 0.5rem }
+  header { height: 3.25rem }
+  h1 { font-size: 1.4rem }
+  main { grid-template: "brief" "stage" "side" / minmax(0, 1fr); height: auto }
+}

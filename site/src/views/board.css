@@ -1,0 +1,28 @@
+.board {
+  display: block;
+  width: 100%;
+  border-radius: 18px;
+  box-shadow: 0 6px 24px rgb(60 45 10 / 0.25);
+  font-family: var(--font-sans);
+  user-select: none;
+  -webkit-user-select: none;
+}
+
+.shadow { fill: rgb(0 0 0 / 0.35) }
+.glow { fill: var(--envy); opacity: 0; transition: opacity 0.3s }
+.glow.lit { opacity: 0.25 }
+
+.name {
+  fill: white;
+  stroke: #3b3f4b;
+  stroke-width: 5;
+  stroke-linejoin: round;
+  paint-order: stroke;
+  font-size: 18px;
+  font-weight: 600;
+  text-anchor: middle;
+}
+
+@media (max-width: 520px) {
+  .name { font-size: 25px; translate: 0 4px }
+}

@@ -1,0 +1,46 @@
+// The picture of the street, with everyone on it.
+import ../game
+import ../rules/envy { Mood, mood_after }
+import ../rules/people { Person }
+import ../rules/physics { Puck }
+import ./face { Face, mood_name }
+import ./scenery { Scenery, point }
+
+const size = 900.0
+
+pub view Board() {
+  live green = Person.all.filter(person => mood_after(game.changes, person) == :green)
+
+  <svg
+    class="board"
+    viewBox="{-size / 2.0} {-size / 2.0} {size} {size}"
+    role="group"
+    aria-label="The cul-de-sac"
+  >
+    <g aria-hidden="true"><Scenery green={@green}/></g>
+    for puck in game.pucks {
+      <Piece puck={puck} mood={mood_after(game.changes, puck.person)}/>
+    }
+    for puck in game.pucks { <NameTag puck={puck}/> }
+  </svg>
+}
+
+view Piece(puck: Puck, mood: Mood) {
+  <g
+    class="puck puck-{puck.person.name}"
+    role="img"
+    aria-label="{puck.person.title}, {mood_name(mood)}"
+    transform="translate({point(puck.position)})"
+  >
+    <circle class="glow" class.lit={mood == :green} r="36"/>
+    <circle class="shadow" cy="4" r="27"/>
+    <Face person={puck.person} mood={mood}/>
+  </g>
+}
+
+// These are drawn after all of the pucks, so that none is hidden.
+view NameTag(puck: Puck) {
+  <g class="tag" aria-hidden="true" transform="translate({point(puck.position)})">
+    <text class="name" y="49">{puck.person.title}</text>
+  </g>
+}
