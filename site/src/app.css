@@ -20,6 +20,14 @@ main {
 
 .brief { grid-area: brief }
 .stage { grid-area: stage; position: relative; align-self: start }
+.side { grid-area: side; display: flex; flex-direction: column; gap: 0.75rem }
+
+.panel {
+  padding: 0.75rem 1rem;
+  border: 1px solid var(--border);
+  border-radius: 14px;
+  background: var(--card);
+}
 
 @media (max-width: 880px) {
   .game { width: auto; max-width: 40rem; padding-inline: 0.5rem }

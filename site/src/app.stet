@@ -1,5 +1,8 @@
+import widgets/tooltips
+
 import ./game
 import ./views/board { Board }
+import ./views/controls { Controls }
 
 view Page() {
   <div class="game">
@@ -12,6 +15,10 @@ view Page() {
         <p>{game.attempt.puzzle.story}</p>
       </section>
       <div class="stage"><Board/></div>
+      <div class="side">
+        <section class="panel" aria-label="Your shot"><Controls/></section>
+      </div>
     </main>
+    <tooltips.Tooltips/>
   </div>
 }

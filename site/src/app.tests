@@ -1,4 +1,6 @@
-import test_tabs { css, open_tab }
+import test_tabs { css, open_tab, wait }
+
+import ./playing { aim_of, greens, place_of, shoot }
 
 with test_tabs
 
@@ -9,4 +11,48 @@ test "the first puzzle opens with only Gus and his lawn green" {
   expect tab.attribute(css(".puck-ada"), "transform") == "translate(-50 120)"
   expect tab.count(css(".puck .mood-green")) == 1 and tab.count(css(".puck-gus .mood-green")) == 1
   expect tab.count(css(".lush")) == 1 and tab.count(css(".lawn-gus.lush")) == 1
+}
+
+test "a shot that hits nobody slides 16 units for each point of power" {
+  tab = open_tab("/")
+  shoot(tab, 0.0, 9)
+  expect place_of(tab, "gus") == "translate(0 156)"
+  expect tab.texts(css(".shots-left")) == ["2 shots left"]
+}
+
+test "pucks turn green as they're hit, and not before" {
+  tab = open_tab("/")
+  tab.type("Direction", "-15")
+  tab.type("Power", "30")
+  tab.click("Shoot")
+  wait(150ms)
+  expect greens(tab) == ["gus"] and tab.is_disabled("Shoot")
+  wait(250ms)
+  expect greens(tab) == ["gus", "ada"]
+  wait(2s)
+  expect greens(tab) == ["gus", "ada", "ben"]
+  expect tab.count(css(".lush")) == 3 and tab.count(css(".lawn-ben.lush")) == 1
+}
+
+test "taking back undoes one shot, starting over undoes them all, and both restore the aim" {
+  tab = open_tab("/")
+  expect tab.is_disabled("Take back") and tab.is_disabled("Start over")
+  shoot(tab, 0.0, 9)
+  shoot(tab, 90.0, 5)
+  tab.type("Power", "77")
+  tab.click("Take back")
+  expect place_of(tab, "gus") == "translate(0 156)" and aim_of(tab) == ["90.0°", "5%"]
+  shoot(tab, 90.0, 5)
+  tab.click("Start over")
+  expect place_of(tab, "gus") == "translate(0 300)" and aim_of(tab) == ["0.0°", "9%"]
+}
+
+test "a shot can be taken back while the pucks are still moving" {
+  tab = open_tab("/")
+  tab.click("Shoot")
+  wait(300ms)
+  tab.click("Take back")
+  wait(4s)
+  expect place_of(tab, "gus") == "translate(0 300)" and greens(tab) == ["gus"]
+  expect tab.texts(css(".shots-left")) == ["3 shots left"] and not tab.is_disabled("Shoot")
 }

@@ -1,11 +1,65 @@
-// The state of play.
+// The state of play. A shot is worked out in full as it's taken, and then `now` moves through it.
+import ./rules/aim { Aim }
 import ./rules/attempt { Attempt }
 import ./rules/campaign
+import ./rules/pace
+import ./rules/physics { ticks_per_slide }
+
+const first_aim = Aim(0.0, 40)
 
 pub var attempt = Attempt(campaign.puzzles[0])
+pub var aim = first_aim
 
 // The moment of the attempt that's on show.
 pub var now = 0
 
 pub live pucks = @attempt.pucks_at(@now)
 pub live changes = @attempt.changes_before(@now)
+
+// How the attempt stands. This stays open until the pucks stop, so as not to spoil the ending.
+pub live outcome = if shoot.running { :open } else { @attempt.outcome() }
+pub live can_aim = not shoot.running and @outcome == :open
+
+pub fn set_aim(degrees: F64, power: Int) {
+  if @can_aim { @aim = Aim(degrees, power) }
+}
+
+pub action shoot() {
+  skip if running
+
+  if @attempt.outcome() != :open { return }
+  @attempt.shoot(@aim)
+  await watch(@attempt.shots.size - 1)
+}
+
+// Shows one of the shots from start to finish.
+fn watch(shot: Int) {
+  duration = pace.milliseconds_for(@attempt.shots[shot].aim)
+  @now = shot * ticks_per_slide
+  var elapsed = 0.0, last_frame = await Window.next_frame()
+  while elapsed < duration {
+    frame = await Window.next_frame()
+
+    // A hidden tab gets no frames, so a long gap counts as a short one.
+    elapsed += min(frame - last_frame, 100.0)
+    last_frame = frame
+    @now = shot * ticks_per_slide + pace.tick_at(elapsed / duration)
+  }
+}
+
+// Both of these bring back the aim that was used, so that it can be adjusted.
+pub fn take_back() {
+  @aim = @attempt.aims().last() else return
+  switch_to(@attempt.taken_back())
+}
+
+pub fn start_over() {
+  @aim = @attempt.aims().first() else return
+  switch_to(Attempt(@attempt.puzzle))
+}
+
+fn switch_to(take other: Attempt) {
+  shoot.stop()
+  @attempt = other
+  @now = @attempt.end_time()
+}

@@ -1,0 +1,22 @@
+// Steps and questions that the page tests share.
+import test_tabs { BrowserTab, css, wait }
+
+// Takes a shot with the sliders, and waits for the pucks to stop.
+pub fn shoot(tab: BrowserTab, degrees: F64, power: Int) {
+  tab.type("Direction", "{degrees}")
+  tab.type("Power", "{power}")
+  tab.click("Shoot")
+  wait(4s)
+}
+
+pub fn aim_of(tab: BrowserTab) -> List<Text> { tab.texts(css(".figure")) }
+
+pub fn place_of(tab: BrowserTab, name: Str) -> Text {
+  tab.attribute(css(".puck-{name}"), "transform") else panic("{name} isn't drawn")
+}
+
+// Everyone whose puck is drawn green, in order of house number.
+pub fn greens(tab: BrowserTab) -> List<Text> {
+  names: List<Text> = ["gus", "ada", "ben", "cleo", "grandma", "dev", "elsa", "hank", "iris"]
+  names.filter(name => tab.count(css(".puck-{name} .mood-green")) == 1)
+}

@@ -1,0 +1,59 @@
+// The sliders and buttons for taking a shot.
+import icons { Icon }
+
+import ../game
+import ../rules/aim { least_power }
+
+pub view Controls() {
+  live shots_left = game.attempt.puzzle.shot_limit() - game.attempt.shots.size
+
+  <div class="controls">
+    <div class="sliders">
+      <label for="direction">"Direction"</label>
+      <input
+        id="direction"
+        type="range"
+        min="-180"
+        max="180"
+        step="0.5"
+        disabled={not game.can_aim}
+        value={game.aim.degrees}
+        on.input={game.set_aim(value, game.aim.power)}
+      />
+      <span class="figure">"{game.aim.degrees.to_fixed(1)}°"</span>
+      <label for="power">"Power"</label>
+      <input
+        id="power"
+        type="range"
+        min={least_power}
+        max="100"
+        disabled={not game.can_aim}
+        value={Int(game.aim.power)}
+        on.input={game.set_aim(game.aim.degrees, value)}
+      />
+      <span class="figure">"{game.aim.power}%"</span>
+    </div>
+    <div class="buttons">
+      <button class="primary" disabled={not game.can_aim} on.click={game.shoot()}>"Shoot"</button>
+      <span class="shots-left">"{@shots_left.with_noun("shot", "shots")} left"</span>
+      <button
+        class="ghost icon"
+        aria-label="Take back"
+        data-tip="Take back"
+        disabled={game.attempt.shots.is_empty()}
+        on.click={game.take_back()}
+      >
+        <Icon name={icons.undo_2}/>
+      </button>
+      <button
+        class="ghost icon"
+        aria-label="Start over"
+        data-tip="Start over"
+        disabled={game.attempt.shots.is_empty()}
+        on.click={game.start_over()}
+      >
+        <Icon name={icons.rotate_ccw}/>
+      </button>
+    </div>
+  </div>
+}
