@@ -1,11 +1,12 @@
 import widgets/tooltips
 
 import ./game
+import ./views/aiming
 import ./views/board { Board }
 import ./views/controls { Controls }
 
 view Page() {
-  <div class="game">
+  <div class="game" on.keydown.escape={aiming.call_off()}>
     <header>
       <h1>"Green " <span>"With"</span> " Envy"</h1>
     </header>

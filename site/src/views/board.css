@@ -8,6 +8,9 @@
   -webkit-user-select: none;
 }
 
+.board.ready { cursor: grab; touch-action: none }
+.board.ready:active { cursor: grabbing }
+
 .shadow { fill: rgb(0 0 0 / 0.35) }
 .glow { fill: var(--envy); opacity: 0; transition: opacity 0.3s }
 .glow.lit { opacity: 0.25 }

@@ -3,10 +3,9 @@ import ../game
 import ../rules/envy { Mood, mood_after }
 import ../rules/people { Person }
 import ../rules/physics { Puck }
+import ./aiming { AimingLines }
 import ./face { Face, mood_name }
-import ./scenery { Scenery, point }
-
-const size = 900.0
+import ./scenery { Scenery, point, size }
 
 pub view Board() {
   live green = Person.all.filter(person => mood_after(game.changes, person) == :green)
@@ -16,8 +15,14 @@ pub view Board() {
     viewBox="{-size / 2.0} {-size / 2.0} {size} {size}"
     role="group"
     aria-label="The cul-de-sac"
+    class.ready={game.can_aim}
+    on.pointerdown={aiming.grab(event)}
+    on.pointermove={aiming.pull(event)}
+    on.pointerup={aiming.let_go(event)}
+    on.pointercancel={aiming.call_off()}
   >
     <g aria-hidden="true"><Scenery green={@green}/></g>
+    if game.can_aim { <AimingLines/> }
     for puck in game.pucks {
       <Piece puck={puck} mood={mood_after(game.changes, puck.person)}/>
     }

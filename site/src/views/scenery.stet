@@ -3,6 +3,9 @@ import ../rules/people { Person }
 import ../rules/street { circle_radius, mouth, road_end, road_half_width }
 import ../rules/vector { Vector }
 
+// The picture is a square, with the origin in the middle.
+pub const size = 900.0
+
 const degrees_per_lot = 34.0
 
 const road: Text = "M{-road_half_width} 460 V{mouth} A{circle_radius} {circle_radius} 0 1 1 {road_half_width} {mouth} V460"
