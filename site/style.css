@@ -10,6 +10,7 @@
   --envy: #74dc3c;
   --envy-dark: #2f7d16;
   --cure: #f08fb0;
+  --alarm: #d2382a;
   --gold: #f5b921;
   --ink: #2c2a28;
 }

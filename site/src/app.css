@@ -29,6 +29,9 @@ main {
   background: var(--card);
 }
 
+/* The controls and the verdict take turns here, and the diagram below shouldn't jump. */
+.shot { display: grid; flex: none; align-items: center; min-height: 8.5rem }
+
 @media (max-width: 880px) {
   .game { width: auto; max-width: 40rem; padding-inline: 0.5rem }
   header { height: 3.25rem }

@@ -3,7 +3,9 @@ import widgets/tooltips
 import ./game
 import ./views/aiming
 import ./views/board { Board }
+import ./views/brief { Brief }
 import ./views/controls { Controls }
+import ./views/verdict { Verdict }
 
 view Page() {
   <div class="game" on.keydown.escape={aiming.call_off()}>
@@ -11,13 +13,12 @@ view Page() {
       <h1>"Green " <span>"With"</span> " Envy"</h1>
     </header>
     <main>
-      <section class="brief">
-        <h2>{game.attempt.puzzle.title}</h2>
-        <p>{game.attempt.puzzle.story}</p>
-      </section>
+      <section class="brief"><Brief/></section>
       <div class="stage"><Board/></div>
       <div class="side">
-        <section class="panel" aria-label="Your shot"><Controls/></section>
+        <section class="panel shot" aria-label="Your shot">
+          if game.report is some(report) { <Verdict report={report}/> } else { <Controls/> }
+        </section>
       </div>
     </main>
     <tooltips.Tooltips/>

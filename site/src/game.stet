@@ -4,6 +4,7 @@ import ./rules/attempt { Attempt }
 import ./rules/campaign
 import ./rules/pace
 import ./rules/physics { ticks_per_slide }
+import ./rules/wording
 
 const first_aim = Aim(0.0, 40)
 
@@ -15,9 +16,11 @@ pub var now = 0
 
 pub live pucks = @attempt.pucks_at(@now)
 pub live changes = @attempt.changes_before(@now)
+pub live ruling = @attempt.puzzle.goal.judge(@changes)
 
 // How the attempt stands. This stays open until the pucks stop, so as not to spoil the ending.
 pub live outcome = if shoot.running { :open } else { @attempt.outcome() }
+pub live report = if shoot.running { none } else { wording.report_on(@attempt) }
 pub live can_aim = not shoot.running and @outcome == :open
 
 pub fn set_aim(degrees: F64, power: Int) {

@@ -20,3 +20,5 @@ pub fn greens(tab: BrowserTab) -> List<Text> {
   names: List<Text> = ["gus", "ada", "ben", "cleo", "grandma", "dev", "elsa", "hank", "iris"]
   names.filter(name => tab.count(css(".puck-{name} .mood-green")) == 1)
 }
+
+pub fn verdict(tab: BrowserTab) -> List<Text> { tab.texts(css(".verdict h3, .verdict p")) }

@@ -26,6 +26,13 @@
   text-anchor: middle;
 }
 
+.mark circle { fill: white; stroke: var(--ink); stroke-width: 1.5 }
+.mark .next { fill: var(--gold) }
+.mark .forbidden { fill: var(--alarm) }
+.mark path { stroke: white; stroke-width: 3.5; stroke-linecap: round }
+.mark text { fill: var(--ink); font-size: 18px; font-weight: 700; text-anchor: middle }
+
 @media (max-width: 520px) {
+  .mark > * { scale: 1.35 }
   .name { font-size: 25px; translate: 0 4px }
 }

@@ -45,7 +45,19 @@ view Piece(puck: Puck, mood: Mood) {
 
 // These are drawn after all of the pucks, so that none is hidden.
 view NameTag(puck: Puck) {
+  live goal = game.attempt.puzzle.goal
+  live places_ahead = @goal.order[game.ruling.done..].find(puck.person)
+
   <g class="tag" aria-hidden="true" transform="translate({point(puck.position)})">
     <text class="name" y="49">{puck.person.title}</text>
+    <g class="mark mark-{puck.person.name}" transform="translate(25 -25)">
+      if @goal.spared.has(puck.person) or game.ruling.slip?.who == puck.person {
+        <circle class="forbidden" r="13"/>
+        <path d="M-5 -5 l10 10 m0 -10 l-10 10"/>
+      } else if @places_ahead is some(ahead) {
+        <circle class.next={ahead == 0} r="13"/>
+        <text y="6">{game.ruling.done + ahead + 1}</text>
+      }
+    </g>
   </g>
 }

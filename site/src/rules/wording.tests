@@ -1,0 +1,18 @@
+import ./aim { Aim }
+import ./attempt { played }
+import ./campaign { puzzles }
+import ./puzzle { Puzzle }
+
+test "someone who turns again after their last place in the order is reported as that" {
+  second_thoughts = Puzzle { ..puzzles[7], goal: Goal { order: [:ada, :ben] } }
+  expect report_on(played(second_thoughts, second_thoughts.solution)) == Report {
+    headline: "Once too often",
+    detail: "Ada was cured, and then caught it again from Gus.",
+  }
+}
+
+test "any run of shots has a report exactly when it's over" (shots: List<(u16, u8)>, pick: u8) {
+  aims = shots.map(((degrees, power)) => Aim(F64(degrees), power))
+  attempt = played(puzzles[Int(pick) % puzzles.size], aims)
+  expect (report_on(attempt) is none) == (attempt.outcome() == :open)
+}

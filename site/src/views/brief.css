@@ -1,0 +1,41 @@
+h2 { margin: 0; font: 700 1.6rem/1.2 var(--font-heading) }
+.story { margin: 0.25rem 0 0.75rem; font-size: 0.95rem }
+
+.goal { display: flex; gap: 1.25rem }
+ol, ul { display: flex; min-width: 0; margin: 0; padding: 0; list-style: none }
+ul { padding-inline-start: 1.25rem; border-inline-start: 1px solid var(--border) }
+li { position: relative; display: grid; justify-items: center; margin: 0; font-size: 0.8rem; font-weight: 600 }
+ol li { flex: 0 1 4.25rem; width: 4.25rem; min-width: 2.75rem }
+
+ol li + li::before {
+  content: "›";
+  position: absolute;
+  inset: 0.2rem auto auto -0.2rem;
+  color: var(--muted-foreground);
+  font-size: 1.3rem;
+}
+
+.mark {
+  position: absolute;
+  inset: -0.25rem auto auto calc(50% + 0.35rem);
+  display: grid;
+  place-items: center;
+  width: 1.15rem;
+  height: 1.15rem;
+  border-radius: 50%;
+  background: white;
+  box-shadow: 0 1px 2px rgb(0 0 0 / 0.4);
+  color: var(--ink);
+  font-size: 0.75rem;
+  line-height: 1;
+}
+
+.mark :global(svg) { width: 0.8rem; height: 0.8rem; stroke-width: 4 }
+[aria-current] .mark { background: var(--gold) }
+.done .mark { background: var(--envy-dark); color: white }
+ul .mark { background: var(--alarm); color: white }
+
+@media (max-width: 880px) {
+  h2 { font-size: 1.3rem }
+  .story { font-size: 0.875rem }
+}

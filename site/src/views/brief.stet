@@ -1,0 +1,45 @@
+// What the puzzle asks for, ticked off as it happens.
+import icons { Icon }
+
+import ../game
+import ../rules/envy { mood_after }
+import ./face { Portrait }
+
+pub view Brief() {
+  live puzzle = game.attempt.puzzle
+
+  <h2>{@puzzle.title}</h2>
+  <p class="story">{@puzzle.story}</p>
+  <div class="goal">
+    <ol aria-label="Turn these green, in order">
+      for place, person in @puzzle.goal.order key place {
+        is_done = place < game.ruling.done
+        <li
+          class.done={is_done}
+          aria-current={if place == game.ruling.done { "step" } else { none }}
+        >
+          <Portrait person={person} mood={if is_done { :green } else { :content }}/>
+          <span class="mark">
+            if is_done {
+              <Icon name={icons.check}/> <span class="sr-only">"Done: "</span>
+            } else {
+              "{place + 1}"
+            }
+          </span>
+          <span class="who">{person.title}</span>
+        </li>
+      }
+    </ol>
+    if not @puzzle.goal.spared.is_empty() {
+      <ul aria-label="Don’t turn these">
+        for person in @puzzle.goal.spared {
+          <li>
+            <Portrait person={person} mood={mood_after(game.changes, person)}/>
+            <span class="mark"><Icon name={icons.x}/></span>
+            <span class="who">"Spare {person.title}"</span>
+          </li>
+        }
+      </ul>
+    }
+  </div>
+}

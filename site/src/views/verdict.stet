@@ -1,0 +1,38 @@
+// How an attempt ended, and what to do now.
+import icons { Icon }
+
+import ../game
+import ../rules/wording { Report }
+
+pub view Verdict(report: Report) {
+  live is_won = game.outcome == :solved
+
+  <div class="verdict" class.won={@is_won}>
+    <div class="heading">
+      <h3>{report.headline}</h3>
+      if @is_won { <Stars count={game.attempt.stars()}/> }
+    </div>
+    <p id="verdict-detail">{report.detail}</p>
+    <div class="row">
+      <button
+        class.primary={not @is_won}
+        autofocus={not @is_won}
+        aria-describedby="verdict-detail"
+        on.click={game.start_over()}
+      >
+        <Icon name={icons.rotate_ccw}/>"Try again"
+      </button>
+      if not @is_won and game.attempt.shots.size > 1 {
+        <button on.click={game.take_back()}><Icon name={icons.undo_2}/>"Take back"</button>
+      }
+    </div>
+  </div>
+}
+
+pub view Stars(count: Int) {
+  <span class="stars" role="img" aria-label="{count} of 3 stars">
+    for star in 0..3 {
+      <span class.earned={star < count}><Icon name={icons.star}/></span>
+    }
+  </span>
+}

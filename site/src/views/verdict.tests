@@ -1,0 +1,52 @@
+import test_tabs { BrowserTab, css, open_tab, wait }
+
+import ../playing { aim_of, shoot, verdict }
+
+with test_tabs
+
+fn stars(tab: BrowserTab) -> Text? { tab.attribute(css(".verdict .stars"), "aria-label") }
+
+test "the order is listed, numbered on the pucks, and ticked off" {
+  tab = open_tab("/")
+  expect tab.texts(css(".goal .who")) == ["Ada", "Ben"]
+  expect tab.texts(css(".tag .mark text")) == ["1", "2"] and tab.count(css(".mark-ada .next")) == 1
+  shoot(tab, -15.0, 10)
+  expect tab.texts(css(".goal .done .who")) == ["Ada"]
+  expect tab.texts(css(".tag .mark text")) == ["2"] and tab.count(css(".mark-ben .next")) == 1
+}
+
+test "a win is announced only once the pucks have stopped" {
+  tab = open_tab("/")
+  tab.type("Direction", "-15")
+  tab.click("Shoot")
+  wait(1.5s)
+  expect tab.count(css(".goal .done")) == 2 and verdict(tab).is_empty()
+  wait(1s)
+  expect verdict(tab) == ["Green with envy!", "Solved in 1 shot. Par is 1."]
+  expect stars(tab) == "3 of 3 stars" and tab.count(css(".verdict .earned")) == 3
+}
+
+test "a wasted shot costs a star" {
+  tab = open_tab("/")
+  shoot(tab, 180.0, 11)
+  shoot(tab, -15.0, 30)
+  expect verdict(tab) == ["Green with envy!", "Solved in 2 shots. Par is 1."]
+  expect stars(tab) == "2 of 3 stars" and tab.count(css(".verdict .earned")) == 2
+}
+
+test "the wrong order is explained, and trying again keeps the aim" {
+  tab = open_tab("/")
+  shoot(tab, 28.5, 80)
+  expect verdict(tab) == ["Out of order", "Ben caught it from Gus, but Ada was next."]
+  expect tab.count(css(".mark-ben .forbidden")) == 1 and tab.is_focused("Try again")
+  tab.click("Try again")
+  expect verdict(tab).is_empty() and aim_of(tab) == ["28.5°", "80%"]
+}
+
+test "after running out of shots, the last can be taken back" {
+  tab = open_tab("/")
+  for _ in 0..3 { shoot(tab, 180.0, 5) }
+  expect verdict(tab) == ["Out of shots", "Ada was next."]
+  tab.click("Take back")
+  expect tab.texts(css(".shots-left")) == ["1 shot left"]
+}
