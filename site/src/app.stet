@@ -5,6 +5,7 @@ import ./views/aiming
 import ./views/board { Board }
 import ./views/brief { Brief }
 import ./views/controls { Controls }
+import ./views/grapevine { Grapevine }
 import ./views/verdict { Verdict }
 
 view Page() {
@@ -18,6 +19,10 @@ view Page() {
       <div class="side">
         <section class="panel shot" aria-label="Your shot">
           if game.report is some(report) { <Verdict report={report}/> } else { <Controls/> }
+        </section>
+        <section class="panel story-so-far">
+          <h3>"Who passed it to whom"</h3>
+          <Grapevine/>
         </section>
       </div>
     </main>

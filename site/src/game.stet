@@ -16,6 +16,9 @@ pub var now = 0
 
 pub live pucks = @attempt.pucks_at(@now)
 pub live changes = @attempt.changes_before(@now)
+
+// The diagram keeps up with a shot, and doesn't run ahead of it.
+pub live known_changes = if shoot.running { @changes } else { @attempt.history.changes }
 pub live ruling = @attempt.puzzle.goal.judge(@changes)
 
 // How the attempt stands. This stays open until the pucks stop, so as not to spoil the ending.

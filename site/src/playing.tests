@@ -22,3 +22,9 @@ pub fn greens(tab: BrowserTab) -> List<Text> {
 }
 
 pub fn verdict(tab: BrowserTab) -> List<Text> { tab.texts(css(".verdict h3, .verdict p")) }
+
+// The words beside the diagram, apart from its first row.
+pub fn steps(tab: BrowserTab) -> List<Text> {
+  (headlines, details) = (tab.texts(css(".vine li b")), tab.texts(css(".vine li small")))
+  List.filled_by(headlines.size - 1, row => "{headlines[row + 1]}: {details[row + 1]}")
+}

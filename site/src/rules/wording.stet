@@ -48,3 +48,12 @@ fn report_on_slip(slip: Change, goal: Goal, done: Int) -> Report {
     detail: "{who} caught it from {by}, but {goal.order[done].title} was next.",
   }
 }
+
+pub fn describe(change: Change) -> Report {
+  (who, by) = (change.who.title, change.by.title)
+  match change.mood {
+    :green => Report { headline: "{who} turned green", detail: "caught it from {by}" }
+    :tempted(_) => Report { headline: "{who} was tempted", detail: "by {by}" }
+    :content => Report { headline: "{who} was cured", detail: "by {by}" }
+  }
+}

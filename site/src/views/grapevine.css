@@ -1,0 +1,29 @@
+.vine { display: flex; align-items: start; gap: 0.5rem; min-height: 0; overflow: auto }
+svg { flex: none; max-width: none }
+ol { flex: 1; margin: 0; padding: 0; list-style: none }
+li { height: 42px; margin: 0 }
+
+.step {
+  display: grid;
+  align-content: center;
+  width: 100%;
+  height: 100%;
+  padding: 0 0.5rem;
+  border-radius: 8px;
+  line-height: 1.2;
+  text-align: start;
+  white-space: nowrap;
+}
+
+b { font-size: 0.85rem }
+small { color: var(--muted-foreground); font-size: 0.75rem }
+.slip b { color: light-dark(#b3301f, #ff9a8a) }
+
+.to-green { color: #4aa821 }
+.to-tempted { color: #d9a514 }
+.to-content { color: #e5709a }
+marker path { fill: currentColor }
+.branch { fill: none; stroke: currentColor; stroke-width: 3 }
+.branch.to-tempted { stroke-dasharray: 5 3 }
+.thread { stroke: var(--muted-foreground); stroke-width: 1.5; stroke-dasharray: 2 4 }
+.node > circle { fill: rgb(0 0 0 / 0.3) }

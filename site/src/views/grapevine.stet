@@ -1,0 +1,106 @@
+// The branching diagram. It grows while a shot plays, and each row has its change in words.
+import ../game
+import ../rules/diagram { Branch, Diagram, Spot, diagram_of }
+import ../rules/envy { Mood, mood_after }
+import ../rules/people { Person }
+import ../rules/wording
+import ./face { Face, mood_name }
+
+// The style sheet gives the rows of words the same height.
+const row_height = 42
+const face_radius = 16
+
+fn lane_width(diagram: Diagram) -> Int { (170 / diagram.lanes.size).clamp(24, 48) }
+fn x_of(spot: Spot, spacing: Int) -> Int { face_radius + 4 + spot.lane * spacing }
+fn y_of(spot: Spot) -> Int { spot.row * row_height + row_height / 2 }
+
+// Down the giver's lane, round a corner, and across to the edge of the receiver's face.
+fn route(branch: Branch, spacing: Int) -> Text {
+  (from, to) = (x_of(branch.source, spacing), x_of(branch.spot, spacing))
+  side = if to > from { 1 } else { -1 }
+  bend = min(spacing - face_radius - 5, 14)
+  "M{from} {y_of(branch.source)} V{y_of(branch.spot) - bend} q0 {bend} {side * bend} {bend} H{to - side * (face_radius + 4)}"
+}
+
+pub view Grapevine() {
+  live diagram = diagram_of(game.known_changes)
+
+  <div class="vine" tabindex="0" role="group" aria-label="Diagram" follow={@diagram.branches.size}>
+    <Branches diagram={@diagram}/>
+    <ol>
+      <li><div class="step"><b>"Gus got a new mower"</b><small>"and it all began"</small></div></li>
+      for branch in @diagram.branches key branch.spot.row { <Step branch={branch}/> }
+    </ol>
+  </div>
+}
+
+view Step(branch: Branch) {
+  live words = wording.describe(branch.change)
+  live is_slip =
+    game.attempt.puzzle.goal.judge(game.known_changes[..branch.spot.row]).slip == branch.change
+
+  <li class.slip={@is_slip}>
+    <div class="step"><b>{@words.headline}</b><small>{@words.detail}</small></div>
+  </li>
+}
+
+view Branches(diagram: Diagram) {
+  live spacing = lane_width(diagram)
+  live width = (diagram.lanes.size - 1) * @spacing + 2 * (face_radius + 4)
+
+  <svg width={@width} height={(diagram.branches.size + 1) * row_height} aria-hidden="true">
+    for tip in ["green", "tempted", "content"] {
+      <marker
+        id="tip-{tip}"
+        class="to-{tip}"
+        viewBox="0 0 10 10"
+        refX="5"
+        refY="5"
+        markerWidth="3"
+        markerHeight="3"
+        orient="auto"
+      >
+        <path d="M0 0 L10 5 L0 10 z"/>
+      </marker>
+    }
+    for branch in diagram.branches key branch.spot.row {
+      if branch.previous is some(previous) {
+        <path class="thread" d="M{x_of(previous, @spacing)} {y_of(previous)} V{y_of(branch.spot)}"/>
+      }
+      mood = mood_name(branch.change.mood)
+      <path
+        class="branch to-{mood} row-{branch.spot.row}"
+        marker-end="url(#tip-{mood})"
+        d={route(branch, @spacing)}
+      />
+    }
+    for lane, person in diagram.lanes key person {
+      if person is :gus | :grandma {
+        <Node
+          person={person}
+          mood={mood_after([], person)}
+          spot={Spot { row: 0, lane }}
+          spacing={@spacing}
+        />
+      }
+    }
+    for branch in diagram.branches key branch.spot.row {
+      <Node
+        person={branch.change.who}
+        mood={branch.change.mood}
+        spot={branch.spot}
+        spacing={@spacing}
+      />
+    }
+  </svg>
+}
+
+view Node(person: Person, mood: Mood, spot: Spot, spacing: Int) {
+  <g
+    class="node row-{spot.row}"
+    transform="translate({x_of(spot, spacing)} {y_of(spot)}) scale(0.6)"
+  >
+    <circle r="28"/>
+    <Face person={person} mood={mood}/>
+  </g>
+}

@@ -1,0 +1,40 @@
+import test_tabs { BrowserTab, css, open_tab, wait }
+
+import ../playing { shoot, steps }
+
+with test_tabs
+
+fn drawn(tab: BrowserTab, target: Str, name: Str) -> Text {
+  tab.attribute(css(target), name) else panic("{target} has no {name}")
+}
+
+test "the diagram branches where one puck passes it to two others" {
+  tab = open_tab("/")
+  shoot(tab, 28.5, 80)
+  expect steps(tab) == [
+    "Cleo turned green: caught it from Gus",
+    "Dev turned green: caught it from Cleo",
+    "Ben turned green: caught it from Gus",
+  ]
+  expect tab.texts(css(".vine .slip b")) == ["Ben turned green"]
+
+  // The lanes are at x = 20, 62, 104 and 146, and the rows at y = 21, 63, 105 and 147.
+  expect tab.count(css(".branch")) == 3 and tab.count(css(".node")) == 4
+  expect drawn(tab, ".branch.row-1", "d") == "M20 21 V49 q0 14 14 14 H42"
+  expect drawn(tab, ".branch.row-2", "d") == "M62 63 V91 q0 14 14 14 H84"
+  expect drawn(tab, ".branch.row-3", "d") == "M20 21 V133 q0 14 14 14 H126"
+  expect drawn(tab, ".node.row-3", "transform").starts_with("translate(146 147)")
+  expect tab.count(css(".node.row-3 .person-ben.mood-green")) == 1
+}
+
+test "the diagram keeps pace with the shot, and forgets one that's taken back" {
+  tab = open_tab("/")
+  tab.type("Direction", "-15")
+  tab.type("Power", "30")
+  tab.click("Shoot")
+  expect steps(tab).is_empty()
+  wait(400ms)
+  expect steps(tab) == ["Ada turned green: caught it from Gus"]
+  tab.click("Take back")
+  expect steps(tab).is_empty() and tab.count(css(".branch")) == 0
+}
