@@ -32,7 +32,9 @@ main {
 /* The controls and the verdict take turns here, and the diagram below shouldn't jump. */
 .shot { display: grid; flex: none; align-items: center; min-height: 8.5rem }
 .story-so-far { display: flex; flex: 1; flex-direction: column; gap: 0.25rem; min-height: 0 }
-h3 { margin: 0; font: 700 1.05rem var(--font-heading) }
+.story-heading { display: flex; align-items: center; gap: 0.25rem }
+.story-heading :global(input) { width: 7rem; min-width: 0 }
+h3 { margin: 0 auto 0 0; font: 700 1.05rem var(--font-heading) }
 
 @media (max-width: 880px) {
   .game { width: auto; max-width: 40rem; padding-inline: 0.5rem }

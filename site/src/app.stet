@@ -6,6 +6,7 @@ import ./views/board { Board }
 import ./views/brief { Brief }
 import ./views/controls { Controls }
 import ./views/grapevine { Grapevine }
+import ./views/replay { Replay }
 import ./views/verdict { Verdict }
 
 view Page() {
@@ -21,7 +22,7 @@ view Page() {
           if game.report is some(report) { <Verdict report={report}/> } else { <Controls/> }
         </section>
         <section class="panel story-so-far">
-          <h3>"Who passed it to whom"</h3>
+          <div class="story-heading"><h3>"Who passed it to whom"</h3><Replay/></div>
           <Grapevine/>
         </section>
       </div>

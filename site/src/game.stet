@@ -25,31 +25,54 @@ pub live ruling = @attempt.puzzle.goal.judge(@changes)
 pub live outcome = if shoot.running { :open } else { @attempt.outcome() }
 pub live report = if shoot.running { none } else { wording.report_on(@attempt) }
 pub live can_aim = not shoot.running and @outcome == :open
+pub live can_review = not shoot.running and not @attempt.shots.is_empty()
+pub live is_up_to_date = @now == @attempt.end_time()
 
+// Aiming ends any look back at earlier shots.
 pub fn set_aim(degrees: F64, power: Int) {
-  if @can_aim { @aim = Aim(degrees, power) }
+  if not @can_aim { return }
+  @aim = Aim(degrees, power)
+  seek(@attempt.end_time())
 }
 
 pub action shoot() {
   skip if running
 
   if @attempt.outcome() != :open { return }
+  replay.stop()
+  @now = @attempt.end_time()
   @attempt.shoot(@aim)
-  await watch(@attempt.shots.size - 1)
+  await finish_shot()
 }
 
-// Shows one of the shots from start to finish.
-fn watch(shot: Int) {
+// Plays on from the moment on show, or from the start if that's the end.
+pub action replay() {
+  restart if running
+
+  if not @can_review { return }
+  if @is_up_to_date { @now = 0 }
+  while not @is_up_to_date { await finish_shot() }
+}
+
+pub fn seek(time: Int) {
+  if not @can_review { return }
+  replay.stop()
+  @now = time.clamp(0, @attempt.end_time())
+}
+
+// Moves `now` on to the end of the shot that it's in.
+fn finish_shot() {
+  shot = @now / ticks_per_slide
   duration = pace.milliseconds_for(@attempt.shots[shot].aim)
-  @now = shot * ticks_per_slide
-  var elapsed = 0.0, last_frame = await Window.next_frame()
+  var elapsed = duration * pace.share_at(@now % ticks_per_slide)
+  var last_frame = await Window.next_frame()
   while elapsed < duration {
     frame = await Window.next_frame()
 
     // A hidden tab gets no frames, so a long gap counts as a short one.
     elapsed += min(frame - last_frame, 100.0)
     last_frame = frame
-    @now = shot * ticks_per_slide + pace.tick_at(elapsed / duration)
+    @now = max(@now, shot * ticks_per_slide + pace.tick_at(elapsed / duration))
   }
 }
 
@@ -66,6 +89,7 @@ pub fn start_over() {
 
 fn switch_to(take other: Attempt) {
   shoot.stop()
+  replay.stop()
   @attempt = other
   @now = @attempt.end_time()
 }

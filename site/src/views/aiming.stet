@@ -19,6 +19,7 @@ fn place_of(event: PointerEvent) -> Vector {
 
 pub fn grab(event: PointerEvent) {
   if event.button != 0 or not game.can_aim or @drag is not none { return }
+  game.seek(game.attempt.end_time())
   sling = Sling(place_of(event), puck_of(game.pucks, :gus).position)
   @drag = Drag { pointer: event.id, sling, earlier_aim: game.aim }
 }

@@ -11,6 +11,10 @@
 .board.ready { cursor: grab; touch-action: none }
 .board.ready:active { cursor: grabbing }
 
+.track { fill: none; stroke-width: 16; stroke-linecap: round }
+.plain-track { stroke: rgb(255 255 255 / 0.1) }
+.green-track { stroke: var(--envy); opacity: 0.22 }
+
 .shadow { fill: rgb(0 0 0 / 0.35) }
 .glow { fill: var(--envy); opacity: 0; transition: opacity 0.3s }
 .glow.lit { opacity: 0.25 }

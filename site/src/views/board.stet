@@ -3,6 +3,7 @@ import ../game
 import ../rules/envy { Mood, mood_after }
 import ../rules/people { Person }
 import ../rules/physics { Puck }
+import ../rules/tracks { Track, tracks_before }
 import ./aiming { AimingLines }
 import ./face { Face, mood_name }
 import ./scenery { Scenery, point, size }
@@ -22,12 +23,24 @@ pub view Board() {
     on.pointercancel={aiming.call_off()}
   >
     <g aria-hidden="true"><Scenery green={@green}/></g>
-    if game.can_aim { <AimingLines/> }
+    <Tracks/>
+    if game.can_aim and game.is_up_to_date { <AimingLines/> }
     for puck in game.pucks {
       <Piece puck={puck} mood={mood_after(game.changes, puck.person)}/>
     }
     for puck in game.pucks { <NameTag puck={puck}/> }
   </svg>
+}
+
+fn outline(tracks: [Track]) -> Text {
+  tracks.map(track => "M{point(track.from)} L{point(track.to)}").join(" ")
+}
+
+view Tracks() {
+  live tracks = tracks_before(game.attempt, game.now)
+
+  <path class="track plain-track" d={outline(@tracks.filter(track => not track.is_green))}/>
+  <path class="track green-track" d={outline(@tracks.filter(track => track.is_green))}/>
 }
 
 view Piece(puck: Puck, mood: Mood) {

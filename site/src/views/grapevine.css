@@ -27,3 +27,4 @@ marker path { fill: currentColor }
 .branch.to-tempted { stroke-dasharray: 5 3 }
 .thread { stroke: var(--muted-foreground); stroke-width: 1.5; stroke-dasharray: 2 4 }
 .node > circle { fill: rgb(0 0 0 / 0.3) }
+.to-come { opacity: 0.45 }

@@ -25,10 +25,14 @@ fn route(branch: Branch, spacing: Int) -> Text {
 pub view Grapevine() {
   live diagram = diagram_of(game.known_changes)
 
-  <div class="vine" tabindex="0" role="group" aria-label="Diagram" follow={@diagram.branches.size}>
+  <div class="vine" role="group" aria-label="Diagram" follow={@diagram.branches.size}>
     <Branches diagram={@diagram}/>
     <ol>
-      <li><div class="step"><b>"Gus got a new mower"</b><small>"and it all began"</small></div></li>
+      <li>
+        <button class="plain step" on.click={game.seek(0)}>
+          <b>"Gus got a new mower"</b><small>"and it all began"</small>
+        </button>
+      </li>
       for branch in @diagram.branches key branch.spot.row { <Step branch={branch}/> }
     </ol>
   </div>
@@ -39,8 +43,11 @@ view Step(branch: Branch) {
   live is_slip =
     game.attempt.puzzle.goal.judge(game.known_changes[..branch.spot.row]).slip == branch.change
 
-  <li class.slip={@is_slip}>
-    <div class="step"><b>{@words.headline}</b><small>{@words.detail}</small></div>
+  <li class.slip={@is_slip} class.to-come={branch.change.time >= game.now}>
+    <button class="plain step" on.click={game.seek(branch.change.time + 1)}>
+      <b>{@words.headline}</b>
+      <small>{@words.detail}</small>
+    </button>
   </li>
 }
 
