@@ -1,3 +1,4 @@
+import icons { Icon }
 import widgets/tooltips
 
 import ./game
@@ -6,13 +7,17 @@ import ./views/board { Board }
 import ./views/brief { Brief }
 import ./views/controls { Controls }
 import ./views/grapevine { Grapevine }
+import ./views/picker { Picker }
 import ./views/replay { Replay }
 import ./views/verdict { Verdict }
 
 view Page() {
+  var is_picking = false
+
   <div class="game" on.keydown.escape={aiming.call_off()}>
     <header>
       <h1>"Green " <span>"With"</span> " Envy"</h1>
+      <button on.click={@is_picking = true}><Icon name={icons.layout_grid}/>"Puzzles"</button>
     </header>
     <main>
       <section class="brief"><Brief/></section>
@@ -27,6 +32,7 @@ view Page() {
         </section>
       </div>
     </main>
+    if @is_picking { <Picker on.close={@is_picking = false}/> }
     <tooltips.Tooltips/>
   </div>
 }

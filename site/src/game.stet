@@ -1,14 +1,18 @@
 // The state of play. A shot is worked out in full as it's taken, and then `now` moves through it.
+import router
+
+import ./library
 import ./rules/aim { Aim }
 import ./rules/attempt { Attempt }
-import ./rules/campaign
 import ./rules/pace
 import ./rules/physics { ticks_per_slide }
+import ./rules/progress { Choice }
 import ./rules/wording
 
 const first_aim = Aim(0.0, 40)
 
-pub var attempt = Attempt(campaign.puzzles[0])
+pub var choice = library.choice_in_address()
+pub var attempt = Attempt(@choice.puzzle())
 pub var aim = first_aim
 
 // The moment of the attempt that's on show.
@@ -16,10 +20,10 @@ pub var now = 0
 
 pub live pucks = @attempt.pucks_at(@now)
 pub live changes = @attempt.changes_before(@now)
+pub live ruling = @attempt.puzzle.goal.judge(@changes)
 
 // The diagram keeps up with a shot, and doesn't run ahead of it.
 pub live known_changes = if shoot.running { @changes } else { @attempt.history.changes }
-pub live ruling = @attempt.puzzle.goal.judge(@changes)
 
 // How the attempt stands. This stays open until the pucks stop, so as not to spoil the ending.
 pub live outcome = if shoot.running { :open } else { @attempt.outcome() }
@@ -27,6 +31,19 @@ pub live report = if shoot.running { none } else { wording.report_on(@attempt) }
 pub live can_aim = not shoot.running and @outcome == :open
 pub live can_review = not shoot.running and not @attempt.shots.is_empty()
 pub live is_up_to_date = @now == @attempt.end_time()
+
+task follow_address {
+  restart on router.url
+
+  open(library.choice_in_address())
+}
+
+fn open(chosen: Choice) {
+  if chosen == @choice { return }
+  @choice = chosen
+  @aim = first_aim
+  switch_to(Attempt(chosen.puzzle()))
+}
 
 // Aiming ends any look back at earlier shots.
 pub fn set_aim(degrees: F64, power: Int) {
@@ -43,6 +60,7 @@ pub action shoot() {
   @now = @attempt.end_time()
   @attempt.shoot(@aim)
   await finish_shot()
+  if @attempt.outcome() == :solved { library.save_stars(@choice, @attempt.stars()) }
 }
 
 // Plays on from the moment on show, or from the start if that's the end.
@@ -74,6 +92,17 @@ fn finish_shot() {
     last_frame = frame
     @now = max(@now, shot * ticks_per_slide + pace.tick_at(elapsed / duration))
   }
+}
+
+// Lines up the next shot of the known solution. If the player has strayed from it, this starts
+// over.
+pub fn show_how() {
+  if shoot.running { return }
+  solution = copy @attempt.puzzle.solution
+  is_on_course =
+    @can_aim and @attempt.shots.size < solution.size and solution.starts_with(@attempt.aims())
+  switch_to(if is_on_course { @attempt } else { Attempt(@attempt.puzzle) })
+  @aim = solution[@attempt.shots.size]
 }
 
 // Both of these bring back the aim that was used, so that it can be adjusted.

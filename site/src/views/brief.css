@@ -1,3 +1,15 @@
+.caption {
+  display: flex;
+  align-items: center;
+  gap: 0.5rem;
+  margin: 0;
+  color: var(--muted-foreground);
+  font-size: 0.75rem;
+  font-weight: 600;
+  letter-spacing: 0.06em;
+  text-transform: uppercase;
+}
+
 h2 { margin: 0; font: 700 1.6rem/1.2 var(--font-heading) }
 .story { margin: 0.25rem 0 0.75rem; font-size: 0.95rem }
 

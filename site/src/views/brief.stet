@@ -2,12 +2,24 @@
 import icons { Icon }
 
 import ../game
+import ../library
 import ../rules/envy { mood_after }
+import ../rules/progress { level_count }
 import ./face { Portrait }
+import ./verdict { Stars }
 
 pub view Brief() {
   live puzzle = game.attempt.puzzle
+  live best = library.best_stars(game.choice)
 
+  <p class="caption">
+    match game.choice {
+      :level(number) => "Puzzle {number} of {level_count}"
+      :street(number) => "Street {number}"
+    }
+    " · Par {@puzzle.par()}"
+    if @best > 0 { <Stars count={@best}/> }
+  </p>
   <h2>{@puzzle.title}</h2>
   <p class="story">{@puzzle.story}</p>
   <div class="goal">

@@ -38,6 +38,15 @@ pub view Controls() {
       <span class="shots-left">"{@shots_left.with_noun("shot", "shots")} left"</span>
       <button
         class="ghost icon"
+        aria-label="Show me how"
+        data-tip="Show me how"
+        disabled={not game.can_aim}
+        on.click={game.show_how()}
+      >
+        <Icon name={icons.lightbulb}/>
+      </button>
+      <button
+        class="ghost icon"
         aria-label="Take back"
         data-tip="Take back"
         disabled={game.attempt.shots.is_empty()}

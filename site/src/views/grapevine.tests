@@ -38,3 +38,31 @@ test "the diagram keeps pace with the shot, and forgets one that's taken back" {
   tab.click("Take back")
   expect steps(tab).is_empty() and tab.count(css(".branch")) == 0
 }
+
+test "a stubborn neighbor has a branch from each of two pucks" {
+  tab = open_tab("/?puzzle=5")
+  shoot(tab, -12.5, 80)
+  expect steps(tab) == [
+    "Ada turned green: caught it from Gus",
+    "Hank was tempted: by Ada",
+    "Hank turned green: caught it from Gus",
+    "Ben turned green: caught it from Hank",
+  ]
+  expect drawn(tab, ".to-tempted.row-2", "d") == "M62 63 V91 q0 14 14 14 H84"
+  expect drawn(tab, ".to-green.row-3", "d") == "M20 21 V133 q0 14 14 14 H84"
+  expect drawn(tab, ".thread", "d") == "M104 105 V147"
+  tab.click(css(".vine b", text: "Hank was tempted"))
+  expect drawn(tab, ".puck-hank", "aria-label") == "Hank, tempted"
+}
+
+test "a cure comes from Grandma" {
+  tab = open_tab("/?puzzle=8")
+  shoot(tab, 13.5, 60)
+  expect steps(tab) == [
+    "Ada turned green: caught it from Gus",
+    "Ada was cured: by Grandma",
+    "Ada turned green: caught it from Gus",
+  ]
+  expect tab.count(css(".node.row-0 .person-grandma")) == 1
+  expect drawn(tab, ".to-content.row-2", "d") == "M116 21 V91 q0 14 -14 14 H88"
+}

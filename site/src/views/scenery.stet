@@ -8,7 +8,7 @@ pub const size = 900.0
 
 const degrees_per_lot = 34.0
 
-const road: Text = "M{-road_half_width} 460 V{mouth} A{circle_radius} {circle_radius} 0 1 1 {road_half_width} {mouth} V460"
+pub const road: Text = "M{-road_half_width} 460 V{mouth} A{circle_radius} {circle_radius} 0 1 1 {road_half_width} {mouth} V460"
 
 const trees: List<Vector> = [
   Vector { x: -392.0, y: -385.0 },

@@ -1,7 +1,9 @@
 // How an attempt ended, and what to do now.
 import icons { Icon }
+import router
 
 import ../game
+import ../library
 import ../rules/wording { Report }
 
 pub view Verdict(report: Report) {
@@ -14,6 +16,16 @@ pub view Verdict(report: Report) {
     </div>
     <p id="verdict-detail">{report.detail}</p>
     <div class="row">
+      if @is_won {
+        <button
+          class="primary"
+          autofocus
+          aria-describedby="verdict-detail"
+          on.click={router.push(library.address_of(game.choice.next()))}
+        >
+          "Next puzzle"<Icon name={icons.arrow_right}/>
+        </button>
+      }
       <button
         class.primary={not @is_won}
         autofocus={not @is_won}

@@ -50,3 +50,22 @@ test "after running out of shots, the last can be taken back" {
   tab.click("Take back")
   expect tab.texts(css(".shots-left")) == ["1 shot left"]
 }
+
+test "turning someone who was to be spared loses" {
+  tab = open_tab("/?puzzle=4")
+  expect tab.texts(css(".goal .who")) == ["Dev", "Elsa", "Spare Cleo"]
+  shoot(tab, 0.0, 10)
+  expect verdict(tab) == ["Poor Cleo", "Cleo was to be spared, but caught it from Gus."]
+}
+
+test "running Gus straight into Grandma ends it" {
+  tab = open_tab("/?puzzle=6")
+  shoot(tab, 0.0, 20)
+  expect verdict(tab)[0] == "Peace on the street" and tab.count(css(".lush")) == 0
+}
+
+test "a dead heat goes to the lower house number, as the puzzle says" {
+  tab = open_tab("/?puzzle=7")
+  shoot(tab, 0.0, 20)
+  expect verdict(tab) == ["Out of order", "Ada caught it from Gus, but Ben was next."]
+}

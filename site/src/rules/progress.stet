@@ -1,0 +1,61 @@
+// Which puzzles there are to choose from, and the best that the player has done on each.
+import json { Json }
+
+import ./campaign
+import ./puzzle { Puzzle }
+import ./streets { StreetNumber }
+
+pub const level_count: Int = campaign.puzzles.size
+pub type LevelNumber = Int where 1 <= it <= level_count
+pub type Choice = level(LevelNumber) | street(StreetNumber)
+
+pub fn Choice.puzzle(self) -> Puzzle {
+  match self {
+    :level(number) => campaign.puzzles[number - 1]
+    :street(number) => streets.street(number)
+  }
+}
+
+// After the last level come the streets, which go round in a circle.
+pub fn Choice.next(self) -> Choice {
+  match self {
+    :level(number) => if number < level_count { :level(number + 1) } else { :street(1) }
+    :street(number) => :street(number % streets.street_count + 1)
+  }
+}
+
+fn Choice.key(self) -> Text {
+  match self {
+    :level(number) => "level {number}"
+    :street(number) => "street {number}"
+  }
+}
+
+pub type StarCount = Int where 0 <= it <= 3
+
+pub type Progress { best: Map<Text, StarCount> }
+pub Progress is Json
+
+pub fn Progress.new() -> Progress { Progress { best: Map() } }
+pub fn Progress.stars(self, choice: Choice) -> StarCount { @best.get(choice.key()) else 0 }
+
+pub fn Progress.record(edit self, choice: Choice, stars: StarCount) {
+  claim @stars(choice) == max(old @stars(choice), stars)
+
+  // No star is ever taken away.
+  claim every other: Choice { @stars(other) >= old @stars(other) }
+
+  if stars > @stars(choice) { @best[choice.key()] = stars }
+}
+
+pub fn Progress.first_unsolved(self) -> Choice {
+  var choice = Choice.level(1)
+  for _ in 0..level_count + streets.street_count {
+    if @stars(choice) == 0 { break }
+    choice = choice.next()
+  }
+
+  choice
+}
+
+expect Choice.level(12).next() == :street(1) and Choice.street(500).next() == :street(1)

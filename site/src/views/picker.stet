@@ -1,0 +1,67 @@
+// The dialog for choosing a puzzle.
+import icons { Icon }
+import router
+import widgets/dialog
+
+import ../game
+import ../library
+import ../rules/campaign
+import ../rules/progress { Choice, level_count }
+import ../rules/puzzle { Puzzle }
+import ../rules/streets { street_count }
+import ./face { Face }
+import ./scenery { point, road }
+import ./verdict { Stars }
+
+pub view Picker(on.close) {
+  live total = List.filled_by(level_count, index => library.best_stars(:level(index + 1))).sum()
+
+  fn visit_any_street() {
+    router.push(library.address_of(:street(1 + Random.below(street_count))))
+    on.close()
+  }
+
+  <dialog.Dialog class="picker" aria-label="Choose a puzzle" on.close={on.close()}>
+    <div class="top">
+      <h2>"Puzzles"</h2>
+      <span class="total">"{@total} of {3 * level_count} stars"</span>
+      <button class="ghost icon" aria-label="Close" on.click={on.close()}>
+        <Icon name={icons.x}/>
+      </button>
+    </div>
+    <ol>
+      for index, puzzle in campaign.puzzles key index {
+        choice = Choice.level(index + 1)
+        <li>
+          <a
+            href={library.address_of(choice)}
+            aria-current={if choice == game.choice { "page" } else { none }}
+            on.click={on.close()}
+          >
+            <Plan puzzle={puzzle}/>
+            <b>"{index + 1}. {puzzle.title}"</b>
+            <Stars count={library.best_stars(choice)}/>
+          </a>
+        </li>
+      }
+    </ol>
+    <div class="more">
+      <p>
+        "There are {street_count} more streets across town. Each has its own address, to send to a friend."
+      </p>
+      <button on.click={visit_any_street()}><Icon name={icons.dices}/>"Surprise me"</button>
+    </div>
+  </dialog.Dialog>
+}
+
+// A small map of where everyone starts.
+view Plan(puzzle: Puzzle) {
+  <svg class="plan" viewBox="-310 -310 620 670" aria-hidden="true">
+    <path d={road}/>
+    for puck in puzzle.pucks {
+      <g transform="translate({point(puck.position)}) scale(1.5)">
+        <Face person={puck.person} mood={if puck.person == :gus { :green } else { :content }}/>
+      </g>
+    }
+  </svg>
+}

@@ -1,0 +1,89 @@
+import test_tabs { BrowserTab, css, open_tab, wait }
+
+import ../playing { aim_of, place_of, shoot, verdict }
+
+with test_tabs
+
+fn title(tab: BrowserTab) -> Text { tab.texts(css(".brief h2")).join("") }
+
+test "a win leads to the next puzzle, and Back returns" {
+  tab = open_tab("/?puzzle=1")
+  shoot(tab, -15.0, 30)
+  tab.click("Next puzzle")
+  expect title(tab) == "Word Gets Around"
+    and tab.texts(css(".caption")) == ["Puzzle 2 of 12 · Par 1"]
+  expect aim_of(tab) == ["0.0°", "40%"] and place_of(tab, "gus") == "translate(0 300)"
+  tab.back()
+  expect title(tab) == "The New Mower"
+}
+
+test "the best stars are kept, and a new visit opens the first unsolved puzzle" {
+  tab = open_tab("/")
+  shoot(tab, -15.0, 30)
+  expect title(tab) == "The New Mower"
+  tab.click("Try again")
+  shoot(tab, 180.0, 11)
+  shoot(tab, -15.0, 30)
+  tab.reload()
+  expect title(tab) == "Word Gets Around"
+  tab.click("Puzzles")
+  expect tab.texts(css(".total")) == ["3 of 36 stars"]
+  expect tab.count(css(".picker li:first-child .earned")) == 3
+    and tab.count(css(".picker .earned")) == 3
+}
+
+test "two tabs that win at the same time both keep their stars" {
+  (one, other) = (open_tab("/?puzzle=1"), open_tab("/?puzzle=2"))
+  for tab in [one, other] {
+    tab.click("Show me how")
+    tab.click("Shoot")
+  }
+
+  wait(4s)
+  one.click("Puzzles")
+  expect one.texts(css(".total")) == ["6 of 36 stars"]
+}
+
+test "changing puzzle in the middle of a winning shot abandons it" {
+  tab = open_tab("/")
+  tab.click("Show me how")
+  tab.click("Shoot")
+  tab.click("Puzzles")
+  tab.click(css("b", text: "6. Tea with Grandma"))
+  wait(4s)
+  expect title(tab) == "Tea with Grandma" and place_of(tab, "gus") == "translate(0 300)"
+  expect tab.count(css("dialog")) == 0
+  tab.click("Puzzles")
+  expect tab.texts(css(".total")) == ["0 of 36 stars"]
+}
+
+test "an address that names no puzzle opens the first" {
+  tab = open_tab(each("/?puzzle=0", "/?puzzle=13", "/?street=501", "/?street=elm"))
+  expect title(tab) == "The New Mower"
+}
+
+test "a surprise street comes back from its address, and can be won" {
+  tab = open_tab("/")
+  tab.click("Puzzles")
+  tab.click("Surprise me")
+  order = tab.texts(css(".goal .who"))
+  expect tab.address().contains("?street=") and order.size >= 3
+  tab.reload()
+  expect tab.texts(css(".goal .who")) == order
+  tab.click("Show me how")
+  tab.click("Shoot")
+  wait(4s)
+  expect verdict(tab)[0] == "Green with envy!"
+}
+
+test "Show me how starts over after a stray shot, and then leads through both shots" {
+  tab = open_tab("/?puzzle=10")
+  shoot(tab, 0.0, 5)
+  for _ in 0..2 {
+    tab.click("Show me how")
+    tab.click("Shoot")
+    wait(4s)
+  }
+
+  expect verdict(tab) == ["Green with envy!", "Solved in 2 shots. Par is 2."]
+}
