@@ -1,11 +1,11 @@
 .game {
-  --board-size: clamp(26rem, min(100dvh - 5.5rem, 100vw - 29rem), 62rem);
+  --board-size: clamp(26rem, min(100dvh - 5.5rem, 100vw - 31rem), 62rem);
   width: fit-content;
   margin-inline: auto;
   padding: 0 1.25rem 1rem;
 }
 
-header { display: flex; align-items: center; gap: 0.25rem; height: 4.25rem }
+header { display: flex; align-items: center; gap: 0.27rem; height: 4.25rem }
 h1 { margin: 0 auto 0 0; color: var(--primary-text); font-size: 2rem; white-space: nowrap }
 h1 span { color: var(--foreground); font-size: 0.75em; font-style: italic; font-weight: 400 }
 
@@ -13,7 +13,7 @@ main {
   display: grid;
   grid-template:
     "stage brief" auto
-    "stage side" minmax(0, 1fr) / var(--board-size) 25rem;
+    "stage side" minmax(0, 1fr) / var(--board-size) 27rem;
   gap: 0.75rem 1.5rem;
   height: max(var(--board-size), 38rem);
 }
@@ -31,14 +31,15 @@ main {
 
 /* The controls and the verdict take turns here, and the diagram below shouldn't jump. */
 .shot { display: grid; flex: none; align-items: center; min-height: 8.5rem }
-.story-so-far { display: flex; flex: 1; flex-direction: column; gap: 0.25rem; min-height: 0 }
+.story-so-far { display: flex; flex: 1; flex-direction: column; gap: 0.27rem; min-height: 0 }
 .story-heading { display: flex; align-items: center; gap: 0.25rem }
 .story-heading :global(input) { width: 7rem; min-width: 0 }
 h3 { margin: 0 auto 0 0; font: 700 1.05rem var(--font-heading) }
 
-@media (max-width: 880px) {
+@media (max-width: 920px) {
   .game { width: auto; max-width: 40rem; padding-inline: 0.5rem }
   header { height: 3.25rem }
   h1 { font-size: 1.4rem }
   main { grid-template: "brief" "stage" "side" / minmax(0, 1fr); height: auto }
+  .panel { padding-inline: 0.6rem }
 }

@@ -1,6 +1,7 @@
 // What the player is shown of a shot before taking it. It's read from the real slide, so it can't
 // mislead, but it stops early enough to leave a puzzle.
 import ./physics { Frame, Slide, puck_of }
+import ./street { puck_radius }
 import ./vector { Vector }
 
 // `path` is Gus's route as far as his first neighbor or his second wall. If it ends at a neighbor,
@@ -9,7 +10,7 @@ pub data Guide { path: List<Vector>, partings: List<Parting> = [] }
 pub data Parting { from: Vector, to: Vector }
 
 // The length of a parting for a puck that leaves with all of Gus's speed.
-const longest_parting = 130.0
+const longest_parting = 70.0
 
 pub fn guide_to(slide: Slide) -> Guide {
   struck = puck_of(slide.frames[0].pucks, :gus)
@@ -28,9 +29,10 @@ pub fn guide_to(slide: Slide) -> Guide {
   Guide { path }
 }
 
+// Each starts at the rim of its puck.
 fn partings_in(frame: Frame, full_speed: F64) -> List<Parting> {
-  frame.pucks.filter(puck => puck.velocity.length() > full_speed / 100.0).map(puck => Parting {
-    from: puck.position,
-    to: puck.position + puck.velocity * (longest_parting / full_speed),
+  frame.pucks.filter(puck => puck.velocity.length() > full_speed / 20.0).map(puck => {
+    from = puck.position + puck.velocity * (puck_radius / puck.velocity.length())
+    Parting { from, to: from + puck.velocity * (longest_parting / full_speed) }
   })
 }

@@ -59,12 +59,23 @@ task call_off_on_blur {
   }
 }
 
-pub view AimingLines() {
-  live guide = guide_to(game.attempt.slide_for(game.aim))
+live guide = guide_to(game.attempt.slide_for(game.aim))
+
+// This goes under the pucks.
+pub view Route() {
   live gus = @guide.path[0]
   live end = @guide.path[@guide.path.size - 1]
   live cue = @gus - game.aim.heading() * (puck_radius + 8.0 + F64(game.aim.power) * 0.7)
 
+  <g class="aiming" aria-hidden="true">
+    <path class="cue" d="M{point(@gus)} L{point(@cue)}"/>
+    <polyline class="route" points={@guide.path.map(point).join(" ")}/>
+    <circle class="ghost-puck" transform="translate({point(@end)})" r={puck_radius - 1.0}/>
+  </g>
+}
+
+// This goes over the pucks.
+pub view Arrows() {
   <g class="aiming" aria-hidden="true">
     <marker
       id="arrowhead"
@@ -77,9 +88,6 @@ pub view AimingLines() {
     >
       <path d="M0 0 L10 5 L0 10 z" fill="white"/>
     </marker>
-    <path class="cue" d="M{point(@gus)} L{point(@cue)}"/>
-    <polyline class="route" points={@guide.path.map(point).join(" ")}/>
-    <circle class="ghost-puck" transform="translate({point(@end)})" r={puck_radius - 1.0}/>
     for i, parting in @guide.partings key i {
       <path
         class="parting"

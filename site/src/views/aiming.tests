@@ -84,3 +84,9 @@ test "the guide ends where Gus will stop, or meet someone, or hit a second wall"
   tab.type("Direction", "90")
   expect tab.attribute(css(".route"), "points") == "0 300 63 300 -63 300"
 }
+
+test "the arrows show which way each puck will leave" {
+  // Gus meets Grandma head on at y = 124, and comes straight back with all of his speed.
+  tab = open_tab("/?puzzle=6")
+  expect tab.attribute(css(".parting"), "d") == "M0 151 L0 221"
+}

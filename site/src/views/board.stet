@@ -4,12 +4,13 @@ import ../rules/envy { Mood, mood_after }
 import ../rules/people { Person }
 import ../rules/physics { Puck }
 import ../rules/tracks { Track, tracks_before }
-import ./aiming { AimingLines }
+import ./aiming { Arrows, Route }
 import ./face { Face, mood_name }
 import ./scenery { Scenery, point, size }
 
 pub view Board() {
   live green = Person.all.filter(person => mood_after(game.changes, person) == :green)
+  live is_aiming = game.can_aim and game.is_up_to_date
 
   <svg
     class="board"
@@ -24,10 +25,11 @@ pub view Board() {
   >
     <g aria-hidden="true"><Scenery green={@green}/></g>
     <Tracks/>
-    if game.can_aim and game.is_up_to_date { <AimingLines/> }
+    if @is_aiming { <Route/> }
     for puck in game.pucks {
       <Piece puck={puck} mood={mood_after(game.changes, puck.person)}/>
     }
+    if @is_aiming { <Arrows/> }
     for puck in game.pucks { <NameTag puck={puck}/> }
   </svg>
 }

@@ -47,7 +47,7 @@ ol li + li::before {
 .done .mark { background: var(--envy-dark); color: white }
 ul .mark { background: var(--alarm); color: white }
 
-@media (max-width: 880px) {
+@media (max-width: 920px) {
   h2 { font-size: 1.3rem }
   .story { font-size: 0.875rem }
 }

@@ -1,21 +1,22 @@
-.vine { display: flex; align-items: start; gap: 0.5rem; min-height: 0; overflow: auto }
+.vine { display: flex; align-items: start; min-height: 0; overflow: auto }
 svg { flex: none; max-width: none }
 ol { flex: 1; margin: 0; padding: 0; list-style: none }
 li { height: 42px; margin: 0 }
 
 .step {
   display: grid;
-  align-content: center;
+  place-content: center start;
+  gap: 0;
   width: 100%;
   height: 100%;
-  padding: 0 0.5rem;
+  padding: 0 0.25rem;
   border-radius: 8px;
   line-height: 1.2;
   text-align: start;
   white-space: nowrap;
 }
 
-b { font-size: 0.85rem }
+b { font-size: 0.8rem }
 small { color: var(--muted-foreground); font-size: 0.75rem }
 .slip b { color: light-dark(#b3301f, #ff9a8a) }
 

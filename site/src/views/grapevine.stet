@@ -10,7 +10,7 @@ import ./face { Face, mood_name }
 const row_height = 42
 const face_radius = 16
 
-fn lane_width(diagram: Diagram) -> Int { (170 / diagram.lanes.size).clamp(24, 48) }
+fn lane_width(diagram: Diagram) -> Int { (170 / diagram.lanes.size).clamp(23, 48) }
 fn x_of(spot: Spot, spacing: Int) -> Int { face_radius + 4 + spot.lane * spacing }
 fn y_of(spot: Spot) -> Int { spot.row * row_height + row_height / 2 }
 
@@ -30,7 +30,7 @@ pub view Grapevine() {
     <ol>
       <li>
         <button class="plain step" on.click={game.seek(0)}>
-          <b>"Gus got a new mower"</b><small>"and it all began"</small>
+          <b>"Gus got a mower"</b><small>"and it all began"</small>
         </button>
       </li>
       for branch in @diagram.branches key branch.spot.row { <Step branch={branch}/> }
@@ -70,7 +70,9 @@ view Branches(diagram: Diagram) {
         <path d="M0 0 L10 5 L0 10 z"/>
       </marker>
     }
-    for branch in diagram.branches key branch.spot.row {
+    // Dashed lines go first, so that a solid one covers them where they share a lane.
+    for branch in diagram.branches.sorted_by(it => it.change.mood is not :tempted(_))
+        key branch.spot.row {
       if branch.previous is some(previous) {
         <path class="thread" d="M{x_of(previous, @spacing)} {y_of(previous)} V{y_of(branch.spot)}"/>
       }

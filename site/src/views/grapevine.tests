@@ -66,3 +66,13 @@ test "a cure comes from Grandma" {
   expect tab.count(css(".node.row-0 .person-grandma")) == 1
   expect drawn(tab, ".to-content.row-2", "d") == "M116 21 V91 q0 14 -14 14 H88"
 }
+
+test "a diagram with everyone in it fits on a phone" {
+  tab = open_tab("/?puzzle=12")
+  tab.resize(390, 800)
+  shoot(tab, 8.0, 60)
+  shoot(tab, -48.5, 25)
+  expect steps(tab).size == 10 and steps(tab).last() == "Elsa was cured: by Grandma"
+  expect not tab.overflows_horizontally(css("html"))
+    and not tab.overflows_horizontally(css(".vine"))
+}

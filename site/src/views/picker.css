@@ -7,7 +7,7 @@ ol {
   display: grid;
   grid-template-columns: repeat(auto-fill, minmax(7.5rem, 1fr));
   gap: 0.5rem;
-  margin: 0;
+  margin: 0.5rem 0 1rem;
   padding: 0;
   list-style: none;
 }
