@@ -2,6 +2,7 @@ import icons { Icon }
 import widgets/tooltips
 
 import ./game
+import ./sound
 import ./views/aiming
 import ./views/board { Board }
 import ./views/brief { Brief }
@@ -17,6 +18,15 @@ view Page() {
   <div class="game" on.keydown.escape={aiming.call_off()}>
     <header>
       <h1>"Green " <span>"With"</span> " Envy"</h1>
+      <button
+        class="ghost icon"
+        aria-label="Sound"
+        data-tip="Sound"
+        aria-pressed={sound.is_on}
+        on.click={sound.toggle()}
+      >
+        <Icon name={if sound.is_on { icons.volume_2 } else { icons.volume_x }}/>
+      </button>
       <button on.click={@is_picking = true}><Icon name={icons.layout_grid}/>"Puzzles"</button>
     </header>
     <main>

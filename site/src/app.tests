@@ -56,3 +56,19 @@ test "a shot can be taken back while the pucks are still moving" {
   expect place_of(tab, "gus") == "translate(0 300)" and greens(tab) == ["gus"]
   expect tab.texts(css(".shots-left")) == ["3 shots left"] and not tab.is_disabled("Shoot")
 }
+
+test "the neighbors remark on their changes" {
+  tab = open_tab("/?puzzle=8")
+  shoot(tab, 13.5, 60)
+  expect tab.count(css(".ripple")) == 3
+  expect tab.texts(css(".bubble text"))
+    == ["Is that cordless?", "Mine’s fine, really.", "Have a cookie, dear.", "Is that cordless?"]
+}
+
+test "the sound stays off after a reload" {
+  tab = open_tab("/")
+  expect tab.attribute("Sound", "aria-pressed") == "true"
+  tab.click("Sound")
+  tab.reload()
+  expect tab.attribute("Sound", "aria-pressed") == "false"
+}

@@ -8,6 +8,7 @@ import ./rules/pace
 import ./rules/physics { ticks_per_slide }
 import ./rules/progress { Choice }
 import ./rules/wording
+import ./sound
 
 const first_aim = Aim(0.0, 40)
 
@@ -59,8 +60,12 @@ pub action shoot() {
   replay.stop()
   @now = @attempt.end_time()
   @attempt.shoot(@aim)
+  sound.strike()
   await finish_shot()
-  if @attempt.outcome() == :solved { library.save_stars(@choice, @attempt.stars()) }
+  if @attempt.outcome() == :solved {
+    library.save_stars(@choice, @attempt.stars())
+    sound.fanfare()
+  }
 }
 
 // Plays on from the moment on show, or from the start if that's the end.
@@ -90,7 +95,9 @@ fn finish_shot() {
     // A hidden tab gets no frames, so a long gap counts as a short one.
     elapsed += min(frame - last_frame, 100.0)
     last_frame = frame
-    @now = max(@now, shot * ticks_per_slide + pace.tick_at(elapsed / duration))
+    reached = max(@now, shot * ticks_per_slide + pace.tick_at(elapsed / duration))
+    sound.play_between(@attempt, @now, reached)
+    @now = reached
   }
 }
 

@@ -6,6 +6,7 @@ import ../rules/physics { Puck }
 import ../rules/tracks { Track, tracks_before }
 import ./aiming { Arrows, Route }
 import ./face { Face, mood_name }
+import ./remarks { Remarks }
 import ./scenery { Scenery, point, size }
 
 pub view Board() {
@@ -31,6 +32,7 @@ pub view Board() {
     }
     if @is_aiming { <Arrows/> }
     for puck in game.pucks { <NameTag puck={puck}/> }
+    <Remarks/>
   </svg>
 }
 

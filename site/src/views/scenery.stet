@@ -27,6 +27,8 @@ fn on_lot(person: Person, across: F64, distance: F64) -> Vector {
   Vector.toward((F64(person.house - 5) + across / 2.0) * degrees_per_lot) * distance
 }
 
+pub fn house_of(person: Person) -> Vector { on_lot(person, 0.0, 384.0) }
+
 // The first and last lots reach all the way to the road.
 fn lawn(person: Person) -> Text {
   from = on_lot(person, if person.house == 1 { -2.6 } else { -1.0 }, 900.0)
@@ -86,7 +88,7 @@ view Road() {
 }
 
 view House(person: Person) {
-  <g class="house house-{person.house}" transform="translate({point(on_lot(person, 0.0, 384.0))})">
+  <g class="house house-{person.house}" transform="translate({point(house_of(person))})">
     <ellipse class="shade" cy="36" rx="48" ry="8"/>
     <rect class="roof" x="16" y="-42" width="11" height="22"/>
     <rect class="walls" x="-38" y="-12" width="76" height="48" rx="2"/>
