@@ -20,6 +20,22 @@ main {
 
 .brief { grid-area: brief }
 .stage { grid-area: stage; position: relative; align-self: start }
+.prompt {
+  position: absolute;
+  inset: auto 1.5% 4% 61%;
+  margin: 0;
+  padding: 0.5em 0.75em;
+  width: fit-content;
+  max-width: 11em;
+  border-radius: 0.25em 1em 1em;
+  background: var(--ink);
+  color: white;
+  font-size: clamp(0.7rem, 2vmin, 0.95rem);
+  font-weight: 600;
+  line-height: 1.25;
+  pointer-events: none;
+}
+
 .side { grid-area: side; display: flex; flex-direction: column; gap: 0.75rem }
 
 .panel {
@@ -39,7 +55,7 @@ h3 { margin: 0 auto 0 0; font: 700 1.05rem var(--font-heading) }
 @media (max-width: 920px) {
   .game { width: auto; max-width: 40rem; padding-inline: 0.5rem }
   header { height: 3.25rem }
-  h1 { font-size: 1.4rem }
+  h1 { font-size: clamp(1rem, 5.4vw, 1.4rem) }
   main { grid-template: "brief" "stage" "side" / minmax(0, 1fr); height: auto }
   .panel { padding-inline: 0.6rem }
 }

@@ -2,20 +2,23 @@ import icons { Icon }
 import widgets/tooltips
 
 import ./game
+import ./keys
+import ./library
 import ./sound
-import ./views/aiming
 import ./views/board { Board }
 import ./views/brief { Brief }
 import ./views/controls { Controls }
 import ./views/grapevine { Grapevine }
+import ./views/help { Help }
 import ./views/picker { Picker }
 import ./views/replay { Replay }
 import ./views/verdict { Verdict }
 
 view Page() {
   var is_picking = false
+  var is_reading_help = false
 
-  <div class="game" on.keydown.escape={aiming.call_off()}>
+  <div class="game" on.keydown={keys.press(event)}>
     <header>
       <h1>"Green " <span>"With"</span> " Envy"</h1>
       <button
@@ -27,11 +30,24 @@ view Page() {
       >
         <Icon name={if sound.is_on { icons.volume_2 } else { icons.volume_x }}/>
       </button>
+      <button
+        class="ghost icon"
+        aria-label="How to play"
+        data-tip="How to play"
+        on.click={@is_reading_help = true}
+      >
+        <Icon name={icons.circle_question_mark}/>
+      </button>
       <button on.click={@is_picking = true}><Icon name={icons.layout_grid}/>"Puzzles"</button>
     </header>
     <main>
       <section class="brief"><Brief/></section>
-      <div class="stage"><Board/></div>
+      <div class="stage">
+        <Board/>
+        if library.is_newcomer and game.attempt.shots.is_empty() {
+          <p class="prompt">"Drag back from Gus, and let go"</p>
+        }
+      </div>
       <div class="side">
         <section class="panel shot" aria-label="Your shot">
           if game.report is some(report) { <Verdict report={report}/> } else { <Controls/> }
@@ -43,6 +59,7 @@ view Page() {
       </div>
     </main>
     if @is_picking { <Picker on.close={@is_picking = false}/> }
+    if @is_reading_help { <Help on.close={@is_reading_help = false}/> }
     <tooltips.Tooltips/>
   </div>
 }

@@ -6,6 +6,7 @@ import ./rules/progress { Choice, LevelNumber, Progress, StarCount }
 import ./rules/streets { StreetNumber }
 
 live saved = storage.slot("green-with-envy", Progress())
+pub live is_newcomer = @saved.value == Progress()
 
 pub fn best_stars(choice: Choice) -> Int { @saved.value.stars(choice) }
 

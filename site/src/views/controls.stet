@@ -7,6 +7,11 @@ import ../rules/aim { least_power }
 pub view Controls() {
   live shots_left = game.attempt.puzzle.shot_limit() - game.attempt.shots.size
 
+  fn show_how() {
+    game.show_how()
+    Window.focus("shoot")
+  }
+
   <div class="controls">
     <div class="sliders">
       <label for="direction">"Direction"</label>
@@ -34,14 +39,16 @@ pub view Controls() {
       <span class="figure">"{game.aim.power}%"</span>
     </div>
     <div class="buttons">
-      <button class="primary" disabled={not game.can_aim} on.click={game.shoot()}>"Shoot"</button>
+      <button id="shoot" class="primary" disabled={not game.can_aim} on.click={game.shoot()}>
+        "Shoot"
+      </button>
       <span class="shots-left">"{@shots_left.with_noun("shot", "shots")} left"</span>
       <button
         class="ghost icon"
         aria-label="Show me how"
         data-tip="Show me how"
         disabled={not game.can_aim}
-        on.click={game.show_how()}
+        on.click={show_how()}
       >
         <Icon name={icons.lightbulb}/>
       </button>

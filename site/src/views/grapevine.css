@@ -29,3 +29,4 @@ marker path { fill: currentColor }
 .thread { stroke: var(--muted-foreground); stroke-width: 1.5; stroke-dasharray: 2 4 }
 .node > circle { fill: rgb(0 0 0 / 0.3) }
 .to-come { opacity: 0.45 }
+.waiting { margin: auto; padding: 1rem 2rem; color: var(--muted-foreground); text-align: center }

@@ -27,7 +27,7 @@ pub view Grapevine() {
 
   <div class="vine" role="group" aria-label="Diagram" follow={@diagram.branches.size}>
     <Branches diagram={@diagram}/>
-    <ol>
+    <ol aria-live="polite">
       <li>
         <button class="plain step" on.click={game.seek(0)}>
           <b>"Gus got a mower"</b><small>"and it all began"</small>
@@ -36,6 +36,9 @@ pub view Grapevine() {
       for branch in @diagram.branches key branch.spot.row { <Step branch={branch}/> }
     </ol>
   </div>
+  if game.attempt.shots.is_empty() {
+    <p class="waiting">"Take a shot, and every change of heart will branch off from here."</p>
+  }
 }
 
 view Step(branch: Branch) {

@@ -1,0 +1,58 @@
+import test_tabs { css, open_tab, wait }
+
+import ./playing { aim_of, place_of, verdict }
+
+with test_tabs
+
+test "a puzzle can be won, and the next opened, by keys alone" {
+  tab = open_tab("/")
+  for key in [
+    "shift+left", "shift+left", "shift+left", "left", "left", "right", "down", "down", "up",
+  ] {
+    tab.press(key)
+  }
+
+  expect aim_of(tab) == ["-15.5°", "39%"]
+  tab.press("space")
+  wait(3s)
+  expect verdict(tab)[0] == "Green with envy!"
+  tab.press("space")
+  expect tab.texts(css("h2")) == ["Word Gets Around"] and tab.is_visible("3 shots left")
+}
+
+test "a second press during a shot does nothing, and Z takes the shot back" {
+  tab = open_tab("/")
+  tab.type("Power", "5")
+  tab.press("space")
+  tab.press("space")
+  wait(2s)
+  expect place_of(tab, "gus") == "translate(0 220)"
+  tab.press("z")
+  expect place_of(tab, "gus") == "translate(0 300)"
+}
+
+test "a slider that has the focus keeps the arrow keys" {
+  tab = open_tab("/")
+  tab.press_in("Power", "right")
+  expect aim_of(tab) == ["0.0°", "41%"]
+}
+
+test "keys don't reach the game while the help is open" {
+  tab = open_tab("/")
+  tab.click("How to play")
+  expect tab.is_visible("Aim far left")
+  tab.press("left")
+  tab.press("escape")
+  expect tab.count(css("dialog")) == 0 and aim_of(tab) == ["0.0°", "40%"]
+  tab.press("left")
+  tab.press("space")
+  expect tab.count(css("dialog")) == 0 and tab.is_visible("2 shots left")
+}
+
+test "Space shoots the shot that the hint has lined up" {
+  tab = open_tab("/")
+  tab.click("Show me how")
+  tab.press("space")
+  wait(3s)
+  expect verdict(tab).first() == "Green with envy!"
+}
