@@ -72,3 +72,10 @@ test "the sound stays off after a reload" {
   tab.reload()
   expect tab.attribute("Sound", "aria-pressed") == "false"
 }
+
+test "clicking about at random breaks nothing" {
+  set_time_limit(180s)
+  tab = open_tab("/?puzzle=12")
+  tab.set_frame_rate(10)
+  tab.run_random_steps(60)
+}

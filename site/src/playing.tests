@@ -1,12 +1,15 @@
 // Steps and questions that the page tests share.
 import test_tabs { BrowserTab, css, wait }
 
-// Takes a shot with the sliders, and waits for the pucks to stop.
+// Takes a shot with the sliders, and waits for the pucks to stop. A low frame rate saves time, and
+// makes no difference to a shot.
 pub fn shoot(tab: BrowserTab, degrees: F64, power: Int) {
+  tab.set_frame_rate(10)
   tab.type("Direction", "{degrees}")
   tab.type("Power", "{power}")
   tab.click("Shoot")
   wait(4s)
+  tab.set_frame_rate(60)
 }
 
 pub fn aim_of(tab: BrowserTab) -> List<Text> { tab.texts(css(".figure")) }
@@ -27,4 +30,10 @@ pub fn verdict(tab: BrowserTab) -> List<Text> { tab.texts(css(".verdict h3, .ver
 pub fn steps(tab: BrowserTab) -> List<Text> {
   (headlines, details) = (tab.texts(css(".vine li b")), tab.texts(css(".vine li small")))
   List.filled_by(headlines.size - 1, row => "{headlines[row + 1]}: {details[row + 1]}")
+}
+
+pub fn shoot_as_shown(tab: BrowserTab) {
+  tab.set_frame_rate(10)
+  tab.click("Show me how")
+  tab.click("Shoot")
 }

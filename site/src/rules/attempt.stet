@@ -71,6 +71,13 @@ fn bumps_in(slide: Slide, start: Int) -> List<Bump> {
 }
 
 fn bump_of(impact: Impact, start: Int) -> Bump? {
+  claim (result is none) == (impact.obstacle is :wall(_))
+  claim if result is some(bump) {
+    bump.time == start + impact.tick
+      and bump.first == impact.person
+      and impact.obstacle == :neighbor(bump.second)
+  }
+
   :neighbor(second) = impact.obstacle else return none
   Bump { time: start + impact.tick, first: impact.person, second }
 }

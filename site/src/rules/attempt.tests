@@ -56,3 +56,12 @@ test "taking a shot back leaves no trace of it" {
     == played(in_line, [Aim(0.0, 10)])
   expect Attempt(in_line).taken_back() == Attempt(in_line)
 }
+
+test "Gus can be shot while he's cured, and catches it back" {
+  // He turns Ada and stops at y = 54, and then bounces off Grandma, who is down and to the right.
+  puzzle = line_up(Goal { order: [:gus] })
+  var attempt = played(puzzle, [Aim(0.0, 10), Aim(134.0, 10)])
+  expect mood_after(attempt.history.changes, :gus) == :content and attempt.outcome() == :open
+  attempt.shoot(Aim(-34.0, 15))
+  expect attempt.outcome() == :solved
+}

@@ -13,6 +13,16 @@ pub data Change { time: Int, who: Person, by: Person, mood: Mood }
 
 // Someone's mood once these changes have happened. Only Gus starts out green.
 pub fn mood_after(changes: [Change], person: Person) -> Mood {
+  claim if changes.all(change => change.who != person) {
+    result == (if person == :gus { Mood.green } else { Mood.content })
+  }
+
+  claim every i, change in changes {
+    if change.who == person and changes[i + 1..].all(later => later.who != person) {
+      result == change.mood
+    }
+  }
+
   match changes.last_where(change => change.who == person) {
     some(change) => change.mood
     none => if person == :gus { :green } else { :content }

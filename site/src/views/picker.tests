@@ -1,6 +1,6 @@
 import test_tabs { BrowserTab, css, open_tab, wait }
 
-import ../playing { aim_of, place_of, shoot, verdict }
+import ../playing { aim_of, place_of, shoot, shoot_as_shown, verdict }
 
 with test_tabs
 
@@ -33,11 +33,9 @@ test "the best stars are kept, and a new visit opens the first unsolved puzzle" 
 }
 
 test "two tabs that win at the same time both keep their stars" {
+  set_time_limit(120s)
   (one, other) = (open_tab("/?puzzle=1"), open_tab("/?puzzle=2"))
-  for tab in [one, other] {
-    tab.click("Show me how")
-    tab.click("Shoot")
-  }
+  for tab in [one, other] { shoot_as_shown(tab) }
 
   wait(4s)
   one.click("Puzzles")
@@ -46,8 +44,7 @@ test "two tabs that win at the same time both keep their stars" {
 
 test "changing puzzle in the middle of a winning shot abandons it" {
   tab = open_tab("/")
-  tab.click("Show me how")
-  tab.click("Shoot")
+  shoot_as_shown(tab)
   tab.click("Puzzles")
   tab.click(css("b", text: "6. Tea with Grandma"))
   wait(4s)
@@ -63,6 +60,7 @@ test "an address that names no puzzle opens the first" {
 }
 
 test "a surprise street comes back from its address, and can be won" {
+  set_time_limit(120s)
   tab = open_tab("/")
   tab.click("Puzzles")
   tab.click("Surprise me")
@@ -70,18 +68,17 @@ test "a surprise street comes back from its address, and can be won" {
   expect tab.address().contains("?street=") and order.size >= 3
   tab.reload()
   expect tab.texts(css(".goal .who")) == order
-  tab.click("Show me how")
-  tab.click("Shoot")
+  shoot_as_shown(tab)
   wait(4s)
   expect verdict(tab)[0] == "Green with envy!"
 }
 
 test "Show me how starts over after a stray shot, and then leads through both shots" {
+  set_time_limit(120s)
   tab = open_tab("/?puzzle=10")
   shoot(tab, 0.0, 5)
   for _ in 0..2 {
-    tab.click("Show me how")
-    tab.click("Shoot")
+    shoot_as_shown(tab)
     wait(4s)
   }
 

@@ -1,7 +1,7 @@
 .remarks { pointer-events: none }
 
 .bubble { fill: white; opacity: 0; animation: speak 2.8s }
-.bubble text { fill: var(--ink); font-size: 18px; font-weight: 600; text-anchor: middle }
+.bubble text { fill: var(--ink); font-size: 17px; font-weight: 600; text-anchor: middle }
 
 .ripple { fill: none; stroke: var(--envy); stroke-width: 4; opacity: 0 }
 .to-tempted { stroke: var(--gold) }

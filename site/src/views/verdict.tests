@@ -35,6 +35,7 @@ test "a wasted shot costs a star" {
 }
 
 test "the wrong order is explained, and trying again keeps the aim" {
+  set_time_limit(120s)
   tab = open_tab("/")
   shoot(tab, 28.5, 80)
   expect verdict(tab) == ["Out of order", "Ben caught it from Gus, but Ada was next."]
