@@ -52,6 +52,7 @@ test "a shot can be taken back while the pucks are still moving" {
   tab.click("Shoot")
   wait(300ms)
   tab.click("Take back")
+  expect not tab.is_disabled("Shoot")
   wait(4s)
   expect place_of(tab, "gus") == "translate(0 300)" and greens(tab) == ["gus"]
   expect tab.texts(css(".shots-left")) == ["3 shots left"] and not tab.is_disabled("Shoot")

@@ -60,13 +60,28 @@ test "a drag that begins while the pucks are moving does nothing" {
   expect tab.texts(css(".shots-left")) == ["2 shots left"]
 }
 
-test "a finger can shoot" {
+test "a drag is over once Space has taken its shot" {
+  tab = open_tab("/")
+  move_to(tab, 200.0, 100.0)
+  tab.pointer_down()
+  move_to(tab, 200.0, 140.0)
+  tab.press("space")
+  wait(2s)
+  tab.pointer_up()
+  expect tab.texts(css(".shots-left")) == ["2 shots left"]
+}
+
+test "a finger can shoot, and a second finger doesn't interfere" {
   tab = open_blank_tab()
   tab.add_touch_screen()
   tab.resize(390, 800)
   tab.visit("/")
   tab.finger_down(css(".board"), 200.0, 100.0)
   tab.finger_move(css(".board"), 200.0, 260.0)
+  tab.finger_down(css(".board"), -200.0, 0.0, finger: 2)
+  tab.finger_move(css(".board"), -100.0, 0.0, finger: 2)
+  tab.finger_up(finger: 2)
+  expect not has_shot(tab)
   tab.finger_up()
   expect has_shot(tab) and aim_of(tab) == ["0.0°", "100%"]
 }

@@ -51,6 +51,7 @@ test "a stubborn neighbor has a branch from each of two pucks" {
   expect drawn(tab, ".to-tempted.row-2", "d") == "M62 63 V91 q0 14 14 14 H84"
   expect drawn(tab, ".to-green.row-3", "d") == "M20 21 V133 q0 14 14 14 H84"
   expect drawn(tab, ".thread", "d") == "M104 105 V147"
+  expect tab.count(css(".node.row-2 .person-hank.mood-tempted")) == 1
   tab.click(css(".vine b", text: "Hank was tempted"))
   expect drawn(tab, ".puck-hank", "aria-label") == "Hank, tempted"
 }
@@ -64,6 +65,7 @@ test "a cure comes from Grandma" {
     "Ada turned green: caught it from Gus",
   ]
   expect tab.count(css(".node.row-0 .person-grandma")) == 1
+  expect tab.count(css(".node.row-2 .person-ada.mood-content")) == 1
   expect drawn(tab, ".to-content.row-2", "d") == "M116 21 V91 q0 14 -14 14 H88"
 }
 
