@@ -27,10 +27,35 @@ pub data Slide { frames: List<Frame>, impacts: List<Impact>, resting: List<Puck>
 pub fn slide(pucks: [Puck], limit: Int = most_impacts) -> Slide {
   claim terminates
   claim every i in 1..result.impacts.size { result.impacts[i - 1].tick <= result.impacts[i].tick }
+  claim result.impacts.size <= max(limit, 0) and result.impacts.size < result.frames.size
+  claim identical(result.frames[0], Frame { tick: 0, pucks })
+
+  // Each impact is the first of all that were due, and the pucks go on from there.
+  claim every i, impact in result.impacts { result.frames[i].is_next(impact) }
+  claim every i, impact in result.impacts {
+    identical(result.frames[i + 1], result.frames[i].after(impact))
+  }
+
+  // Short of the limit, no impact is left out, and the pucks slide on to the end.
+  spec last = result.frames[result.impacts.size]
+  claim if result.impacts.size < limit {
+    every impact: Impact { not last.is_due(impact) }
+  }
+
+  claim identical(
+    result.resting,
+    at_rest(if result.impacts.size < limit { last.pucks_at(ticks_per_slide) } else { last.pucks }),
+  )
 
   var frame = Frame { tick: 0, pucks }
   var frames: List<Frame> = [frame], impacts = List<Impact>()
   for _ in 0..limit {
+    invariant frames.size == impacts.size + 1 and identical(frames[impacts.size], frame)
+    invariant every earlier in impacts { earlier.tick <= frame.tick }
+    invariant every i in 1..impacts.size { impacts[i - 1].tick <= impacts[i].tick }
+    invariant every i, earlier in impacts { frames[i].is_next(earlier) }
+    invariant every i, earlier in impacts { identical(frames[i + 1], frames[i].after(earlier)) }
+
     impact = first_of(frame.coming_impacts())
       else return Slide { frames, impacts, resting: at_rest(frame.pucks_at(ticks_per_slide)) }
 
@@ -66,6 +91,27 @@ spec fn goes_before(one: Impact, other: Impact) -> Bool {
   }
 }
 
+// Whether this impact would happen, if nothing else got in its way. A pair of pucks goes under the
+// lower house number, which is what `goes_before` looks at first.
+spec fn Frame.is_due(self, impact: Impact) -> Bool {
+  opaque
+
+  any puck in @pucks {
+    puck.person == impact.person and match impact.obstacle {
+      :wall(wall) => @tick_after(wall.time_to_hit(puck.position, puck.velocity)) == impact.tick
+      :neighbor(person) => puck.person.house < person.house and any other in @pucks {
+        other.person == person and @tick_after(puck.time_to_meet(other)) == impact.tick
+      }
+    }
+  }
+}
+
+spec fn Frame.is_next(self, impact: Impact) -> Bool {
+  @is_due(impact) and every other: Impact {
+    if @is_due(other) { other == impact or goes_before(impact, other) }
+  }
+}
+
 fn Obstacle.rank(self) -> Int {
   match self {
     :neighbor(person) => person.house
@@ -77,6 +123,10 @@ fn Obstacle.rank(self) -> Int {
 // pucks is listed under the lower house number.
 fn Frame.coming_impacts(self) -> List<Impact> {
   claim every impact in result { impact.tick >= @tick }
+  claim every impact in result { @is_due(impact) }
+  claim every impact: Impact {
+    if @is_due(impact) { result.has(impact) }
+  }
 
   var impacts = List<Impact>()
   for puck in @pucks {
@@ -113,6 +163,15 @@ fn Frame.pucks_at(self, tick: Int) -> List<Puck> {
 }
 
 fn Frame.after(self, impact: Impact) -> Frame {
+  // Nobody comes or goes, and only those in the impact change course.
+  claim result.tick == impact.tick and result.pucks.size == @pucks.size
+  claim every i, puck in @pucks { result.pucks[i].person == puck.person }
+  claim every i, puck in @pucks {
+    puck.person == impact.person
+      or impact.obstacle == :neighbor(puck.person)
+      or identical(result.pucks[i].velocity, puck.velocity)
+  }
+
   moved = @pucks_at(impact.tick)
   pucks = moved.map(puck => Puck { ..puck, velocity: puck.velocity_after(impact, moved) })
   Frame { tick: impact.tick, pucks }

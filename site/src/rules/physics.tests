@@ -2,10 +2,12 @@ import random
 
 fn still(person: Person, x: F64, y: F64) -> Puck { Puck { person, position: Vector { x, y } } }
 
-// Gus, about to travel this far across and down.
-fn gus(x: F64, y: F64, across: F64, down: F64) -> Puck {
-  Puck { ..still(:gus, x, y), velocity: Vector { x: across, y: down } / F64(ticks_per_slide) }
+// A puck that's about to travel this far across and down.
+fn moving(person: Person, x: F64, y: F64, across: F64, down: F64) -> Puck {
+  Puck { ..still(person, x, y), velocity: Vector { x: across, y: down } / F64(ticks_per_slide) }
 }
+
+fn gus(x: F64, y: F64, across: F64, down: F64) -> Puck { moving(:gus, x, y, across, down) }
 
 fn rests_at(done: Slide, person: Person, x: F64, y: F64) -> Bool {
   (puck_of(done.resting, person).position - Vector { x, y }).length() < 0.01
@@ -46,6 +48,38 @@ test "in a dead heat the lower house number goes first, on either side" {
   expect slide(pucks).impacts.map(impact => impact.obstacle) == [:neighbor(:ada), :neighbor(:ben)]
 }
 
+test "of two collisions at once, the one with the lowest house number of all goes first" {
+  // Houses 1 and 4 meet just as 2 and 3 do.
+  done = slide([
+    moving(:ben, 100.0, 100.0, 0.0, -150.0),
+    still(:ada, 100.0, -54.0),
+    moving(:cleo, -100.0, 100.0, 0.0, -150.0),
+    still(:gus, -100.0, -54.0),
+  ])
+
+  expect done.impacts == [
+    Impact { tick: 666_666, person: :gus, obstacle: :neighbor(:cleo) },
+    Impact { tick: 666_666, person: :ada, obstacle: :neighbor(:ben) },
+  ]
+}
+
+test "in a tie a wall comes after a person, but before those with higher house numbers" {
+  // After 100 units, Gus reaches both the barrier and Iris, and Ada reaches Ben.
+  done = slide([
+    moving(:ada, 0.0, 0.0, 0.0, -150.0),
+    still(:ben, 0.0, -154.0),
+    gus(-20.0, 293.0, 0.0, 150.0),
+    moving(:iris, 44.0, 293.0, -15.0, 150.0),
+  ])
+
+  expect done.impacts[..4] == [
+    Impact { tick: 666_666, person: :gus, obstacle: :neighbor(:iris) },
+    Impact { tick: 666_666, person: :gus, obstacle: :wall(:barrier) },
+    Impact { tick: 666_666, person: :ada, obstacle: :neighbor(:ben) },
+    Impact { tick: 666_666, person: :iris, obstacle: :wall(:barrier) },
+  ]
+}
+
 test "a row of touching pucks passes a blow along in order" {
   row = [still(:ada, 0.0, -108.0), still(:ben, 0.0, -54.0), still(:cleo, 0.0, 0.0)]
   done = slide(row + [gus(0.0, 154.0, 0.0, -200.0)])
@@ -58,6 +92,11 @@ test "everything stops where it is at the limit on impacts" {
   done = slide([gus(0.0, 350.0, 900.0, 0.0)], limit: 2)
   expect done.impacts.size == 2 and rests_at(done, :gus, -63.0, 350.0)
   expect done.pucks_at(ticks_per_slide - 1) == done.resting
+}
+
+test "a shot is stopped at its 2,000th impact" {
+  // The curbs are 63 away, and then 126 apart, so this would bounce 2,381 times.
+  expect slide([gus(0.0, 350.0, 300_000.0, 0.0)]).impacts.size == 2000
 }
 
 // Everyone, scattered at random, with Gus struck hard.
@@ -85,8 +124,9 @@ fn is_on_street(center: Vector) -> Bool {
   true
 }
 
-test "pucks never overlap or leave the street" (seed: u32) {
+test "pucks never overlap or leave the street, and Grandma stays put" (seed: u32) {
   done = slide(crowd(seed))
+  expect puck_of(done.resting, :grandma) == puck_of(crowd(seed), :grandma)
   for tick in 0..=ticks_per_slide by 10_000 {
     pucks = done.pucks_at(tick)
     for i, puck in pucks {
