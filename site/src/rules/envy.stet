@@ -13,6 +13,8 @@ pub data Change { time: Int, who: Person, by: Person, mood: Mood }
 
 // Someone's mood once these changes have happened. Only Gus starts out green.
 pub fn mood_after(changes: [Change], person: Person) -> Mood {
+  claim result == latest_mood(changes, person)
+
   claim if changes.all(change => change.who != person) {
     result == (if person == :gus { Mood.green } else { Mood.content })
   }
@@ -50,6 +52,8 @@ fn change_to(who: Person, by: Person, time: Int, earlier: [Change]) -> Change? {
 
 // Every bump so far, and the changes that they made.
 pub type History { pub readonly bumps: List<Bump>, pub readonly changes: List<Change> }
+  // The changes are all those that are due from the bumps, and no others.
+  claim @changes == changes_due(@bumps)
   // Bumps and changes are both in time order.
   claim every i in 1..@bumps.size { @bumps[i - 1].time <= @bumps[i].time }
   claim every i in 1..@changes.size { @changes[i - 1].time <= @changes[i].time }
@@ -60,9 +64,21 @@ pub type History { pub readonly bumps: List<Bump>, pub readonly changes: List<Ch
   claim every i in 0..@changes.size { has_good_cause(@changes[i], @changes[..i]) }
   // Grandma never changes.
   claim every change in @changes { change.who != :grandma }
+  // Neither Hank nor Iris turns without bumps from two different pucks, each green at the time.
+  claim every i, change in @changes {
+    if change.who is :hank | :iris and change.mood == :green {
+      any j in 0..i { is_other_contact(@changes[j], @changes[..j], change) }
+    }
+  }
 
 spec fn happened_at(change: Change, bump: Bump) -> Bool {
   change.time == bump.time and is_between(bump, change.who, change.by)
+}
+
+spec fn is_other_contact(contact: Change, earlier: [Change], turning: Change) -> Bool {
+  contact.who == turning.who
+    and contact.by != turning.by
+    and mood_after(earlier, contact.by) == :green
 }
 
 spec fn is_between(bump: Bump, one: Person, other: Person) -> Bool {
@@ -82,11 +98,30 @@ spec fn has_good_cause(change: Change, earlier: [Change]) -> Bool {
   }
 }
 
+spec fn latest_mood(changes: [Change], person: Person) -> Mood {
+  last = changes.last() else return if person == :gus { :green } else { :content }
+  if last.who == person { last.mood } else { latest_mood(changes[..changes.size - 1], person) }
+}
+
+// The changes that the brief asks for. Both pucks of a bump react to how things stood before it.
+spec fn changes_due(bumps: [Bump]) -> [Change] {
+  bump = bumps.last() else return []
+  earlier = changes_due(bumps[..bumps.size - 1])
+  earlier
+    + change_due(earlier, bump.time, bump.first, bump.second)
+    + change_due(earlier, bump.time, bump.second, bump.first)
+}
+
+spec fn change_due(earlier: [Change], time: Int, who: Person, by: Person) -> [Change] {
+  mood = mood_due(earlier, who, by)
+  if mood == latest_mood(earlier, who) { [] } else { [Change { time, who, by, mood }] }
+}
+
 // The mood that the brief asks for, when `other` bumps `person`.
 spec fn mood_due(earlier: [Change], person: Person, other: Person) -> Mood {
-  before = mood_after(earlier, person)
+  before = latest_mood(earlier, person)
   if person == :grandma or other == :grandma { return :content }
-  if before == :green or mood_after(earlier, other) != :green { return before }
+  if before == :green or latest_mood(earlier, other) != :green { return before }
   if person.temper != :stubborn { return :green }
   if before == :content or before == :tempted(other) { :tempted(other) } else { :green }
 }
@@ -123,6 +158,7 @@ pub fn History.record_all(edit self, bumps: [Bump]) {
   }
 
   claim @bumps == old @bumps + bumps
+  claim @changes.starts_with(old @changes)
 
   for bump in bumps { @record(bump) }
 }

@@ -19,3 +19,8 @@ pub table Person | house: Int | title: Str | temper: Temper {
 claim every one: Person {
   every other: Person { one == other or one.house != other.house }
 }
+
+claim every person: Person {
+  (person.temper == :stubborn) == (person is :hank | :iris)
+    and (person.temper == :contented) == (person == :grandma)
+}
