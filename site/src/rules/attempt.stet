@@ -15,8 +15,11 @@ pub type Attempt {
 }
   claim @shots.size <= @puzzle.shot_limit()
   claim every bump in @history.bumps { bump.time < @shots.size * ticks_per_slide }
+  // The history has every shot's collisions between pucks, and no others.
+  claim starts_fit(@shots) and @history.bumps == all_collisions(@shots)
 
 pub fn Attempt.new(puzzle: Puzzle) -> Attempt {
+  claim identical(result.puzzle, puzzle)
   claim result.shots.is_empty() and result.history.changes.is_empty()
 
   Attempt { puzzle, shots: [], history: History() }
@@ -48,10 +51,28 @@ pub fn Attempt.shoot(edit self, aim: Aim) {
       and @history.bumps == old @history.bumps + collisions(@shots[@shots.size - 1].slide, start)
   }
 
+  // The new shot is the one that the aim gives, and all that came before it stands.
+  claim if old @outcome() == :open {
+    identical(@shots, old @shots + [Shot { aim, slide: (old self).slide_for(aim) }])
+  }
+
+  claim identical(@puzzle, old @puzzle) and @history.changes.starts_with(old @history.changes)
+
   if @outcome() != :open { return }
   slide = @slide_for(aim)
   @history.record_all(bumps_in(slide, @end_time()))
   @shots.push(Shot { aim, slide })
+}
+
+// The time at which each of these shots starts is small enough for an Int.
+spec fn starts_fit(shots: [Shot]) -> Bool { (shots.size - 1) * ticks_per_slide <= Int.max_value() }
+
+spec fn all_collisions(shots: [Shot]) -> [Bump] {
+  require starts_fit(shots)
+
+  shot = shots.last() else return []
+  earlier = shots[..shots.size - 1]
+  all_collisions(earlier) + collisions(shot.slide, earlier.size * ticks_per_slide)
 }
 
 spec fn collisions(slide: Slide, start: Int) -> [Bump] {
@@ -84,15 +105,39 @@ fn bump_of(impact: Impact, start: Int) -> Bump? {
 
 // How the pucks would slide if this shot were taken next.
 pub fn Attempt.slide_for(self, aim: Aim) -> Slide {
+  claim identical(result, physics.slide(struck(resting_after(@puzzle, @shots), aim)))
+
+  physics.slide(struck(@pucks_at(@end_time()), aim))
+}
+
+spec fn resting_after(puzzle: Puzzle, shots: [Shot]) -> [Puck] {
+  if shots.last() is some(shot) { shot.slide.resting } else { puzzle.pucks }
+}
+
+fn struck(pucks: [Puck], aim: Aim) -> List<Puck> {
+  // Only Gus is set moving, and he's to cover the aim's journey in one slide.
+  claim result.size == pucks.size
+  claim every i, puck in pucks {
+    if puck.person == :gus {
+      identical(result[i], Puck { ..puck, velocity: aim.journey() / F64(ticks_per_slide) })
+    } else {
+      identical(result[i], puck)
+    }
+  }
+
   velocity = aim.journey() / F64(ticks_per_slide)
-  physics.slide(@pucks_at(@end_time())
-    .map(puck => if puck.person == :gus { Puck { ..puck, velocity } } else { puck }))
+  pucks.map(puck => if puck.person == :gus { Puck { ..puck, velocity } } else { puck })
 }
 
 // The attempt as it was before its latest shot.
 pub fn Attempt.taken_back(self) -> Attempt { played(@puzzle, @aims()[..max(@shots.size - 1, 0)]) }
 
 pub fn played(puzzle: Puzzle, aims: [Aim]) -> Attempt {
+  // The aims are taken in order, until they run out or the attempt is over.
+  claim identical(result.puzzle, puzzle) and result.shots.size <= aims.size
+  claim every i, shot in result.shots { identical(shot.aim, aims[i]) }
+  claim result.shots.size == aims.size or result.outcome() != :open
+
   var attempt = Attempt(puzzle)
   for aim in aims { attempt.shoot(aim) }
   attempt

@@ -1,3 +1,4 @@
+import ./campaign
 import ./judge { Goal }
 import ./puzzle { stand }
 
@@ -55,6 +56,31 @@ test "taking a shot back leaves no trace of it" {
   expect played(in_line, [Aim(0.0, 10), Aim(0.0, 20)]).taken_back()
     == played(in_line, [Aim(0.0, 10)])
   expect Attempt(in_line).taken_back() == Attempt(in_line)
+}
+
+test "any shot starts where the last one ended, and can be taken back" (
+  shots: List<(u16, u8)>,
+  pick: u8,
+) {
+  var attempt = Attempt(campaign.puzzles[Int(pick) % campaign.puzzles.size])
+  for (degrees, power) in shots {
+    if attempt.outcome() != :open { break }
+    before = copy attempt
+    attempt.shoot(Aim(F64(degrees), power))
+    expect attempt.taken_back() == before
+    expect attempt.pucks_at(before.end_time()).map(puck => puck.position)
+      == before.pucks_at(before.end_time()).map(puck => puck.position)
+  }
+}
+
+test "the pucks that are shown at a change's time are touching" {
+  puzzle = campaign.puzzles[each(0..campaign.puzzles.size)]
+  attempt = played(puzzle, puzzle.solution)
+  for change in attempt.history.changes {
+    pucks = attempt.pucks_at(change.time)
+    gap = physics.puck_of(pucks, change.who).position - physics.puck_of(pucks, change.by).position
+    expect gap.length().is_near(54.0, 0.01)
+  }
 }
 
 test "Gus can be shot while he's cured, and catches it back" {
