@@ -30,6 +30,20 @@ pub fn Attempt.outcome(self) -> Outcome {
   claim if result is :spoiled(slip) { @history.changes.has(slip) }
   claim if result == :open { @shots.size < @puzzle.shot_limit() }
 
+  // It's spoiled exactly when the turnings have left the order, and the first to do so is blamed.
+  spec goal = @puzzle.goal
+  spec turned = @history.changes.filter(change => goal.watches(change)).map(change => change.who)
+  claim (result is :spoiled(_)) == not goal.order.starts_with(turned)
+  claim if result is :spoiled(slip) { goal.judge(@history.changes).slip == slip }
+
+  // Otherwise, short of a win, it goes on for as long as someone is green and a shot is left.
+  spec is_unfinished = goal.order.starts_with(turned) and turned.size < goal.order.size
+  spec has_envy = any puck in @puzzle.pucks { mood_after(@history.changes, puck.person) == :green }
+  spec has_shot = @shots.size < @puzzle.par() + 2
+  claim (result == :open) == (is_unfinished and has_envy and has_shot)
+  claim (result == :everyone_cured) == (is_unfinished and not has_envy)
+  claim (result == :out_of_shots) == (is_unfinished and has_envy and not has_shot)
+
   changes = @history.changes
   if @puzzle.goal.is_met_by(changes) { return :solved }
   if @puzzle.goal.judge(changes).slip is some(slip) { return :spoiled(slip) }
@@ -164,6 +178,8 @@ pub fn Attempt.changes_before(self, time: Int) -> List<Change> {
 pub fn Attempt.stars(self) -> Int {
   claim if @outcome() == :solved { 1 <= result <= 3 } else { result == 0 }
   claim (result == 3) == (@outcome() == :solved and @shots.size <= @puzzle.par())
+  claim (result == 2) == (@outcome() == :solved and @shots.size == @puzzle.par() + 1)
+  claim (result == 1) == (@outcome() == :solved and @shots.size == @puzzle.par() + 2)
 
   if @outcome() == :solved { 3 - max(@shots.size - @puzzle.par(), 0) } else { 0 }
 }

@@ -36,6 +36,17 @@ test "colors and places carry over to the next shot, which costs a star" {
   expect attempt.changes_before(ticks_per_slide).map(change => change.who) == [:ada]
 }
 
+test "a win with the last spare shot gets one star" {
+  attempt = played(in_line, [Aim(0.0, 5), Aim(180.0, 5), Aim(0.0, 20)])
+  expect attempt.outcome() == :solved and attempt.stars() == 1
+}
+
+test "a late bump spoils a shot that had filled the order" {
+  attempt = played(line_up(Goal { order: [:ada], spared: [:ben] }), [Aim(0.0, 20)])
+  expect attempt.outcome() is :spoiled(slip) and slip.who == :ben
+  expect attempt.stars() == 0
+}
+
 test "the wrong order spoils the attempt, and no more shots are taken" {
   attempt = played(line_up(Goal { order: [:ben, :ada] }), [Aim(0.0, 20), dither])
   expect attempt.outcome() is :spoiled(slip) and slip.who == :ada

@@ -6,6 +6,7 @@ import ./people { Person }
 // turn at all. Anyone else may do as they like. Someone who is listed twice has to be cured in
 // between.
 pub data Goal { order: List<Person>, spared: List<Person> = [] }
+  where spared.all(person => not order.has(person))
 
 // `done` counts the places in the order that were filled. `slip` is the change that spoiled it.
 pub data Ruling { done: Int, slip: Change? }
@@ -43,9 +44,7 @@ pub fn Goal.is_met_by(self, changes: [Change]) -> Bool {
   }
 
   claim if result {
-    every change in changes {
-      if change.mood == :green and @spared.has(change.who) { @order.has(change.who) }
-    }
+    every change in changes { change.mood != :green or not @spared.has(change.who) }
   }
 
   ruling = @judge(changes)

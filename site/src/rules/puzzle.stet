@@ -10,7 +10,12 @@ pub data Puzzle { title: Text, story: Text, pucks: List<Puck>, goal: Goal, solut
 const spare_shots = 2
 
 pub fn Puzzle.par(self) -> Int { @solution.size }
-pub fn Puzzle.shot_limit(self) -> Int { @par() + spare_shots }
+
+pub fn Puzzle.shot_limit(self) -> Int {
+  claim result == @solution.size + 2
+
+  @par() + spare_shots
+}
 
 pub fn Puzzle.has(self, person: Person) -> Bool { @pucks.any(puck => puck.person == person) }
 
