@@ -168,7 +168,10 @@ pub fn Attempt.pucks_at(self, time: Int) -> List<Puck> {
   @shots.last()?.slide.resting else @puzzle.pucks
 }
 
+// What has happened by the moment `time`. A change at that very tick is still to come.
 pub fn Attempt.changes_before(self, time: Int) -> List<Change> {
+  claim @history.changes.starts_with(result)
+  claim every i, change in @history.changes { (i < result.size) == (change.time < time) }
   claim if time >= @end_time() { result == @history.changes }
 
   @history.changes.filter(change => change.time < time)

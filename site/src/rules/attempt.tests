@@ -36,6 +36,13 @@ test "colors and places carry over to the next shot, which costs a star" {
   expect attempt.changes_before(ticks_per_slide).map(change => change.who) == [:ada]
 }
 
+test "a change is on show from the tick after its collision" {
+  // Gus covers 146 of 320, which takes 456,250 ticks.
+  attempt = played(in_line, [Aim(0.0, 20)])
+  expect attempt.changes_before(456_250).is_empty()
+  expect attempt.changes_before(456_251).map(change => change.who) == [:ada]
+}
+
 test "a win with the last spare shot gets one star" {
   attempt = played(in_line, [Aim(0.0, 5), Aim(180.0, 5), Aim(0.0, 20)])
   expect attempt.outcome() == :solved and attempt.stars() == 1
