@@ -25,9 +25,29 @@ pub fn diagram_of(changes: [Change]) -> Diagram {
       and result.lanes.get(branch.source.lane) == branch.change.by
   }
 
-  // It starts at the top, or else at a change to whoever caused it.
+  // It starts at the latest change to whoever caused it, and at the top only if there's been none.
+  claim every index, branch in result.branches {
+    is_latest_row(branch.source.row, branch.change.by, changes[..index])
+  }
+
+  // A thread joins it to where the same person was last drawn. Gus is drawn from the start.
+  claim every index, branch in result.branches {
+    who = branch.change.who
+    match branch.previous {
+      some(spot) => spot.lane == branch.spot.lane and is_latest_row(spot.row, who, changes[..index])
+      none => who != :gus and is_latest_row(0, who, changes[..index])
+    }
+  }
+
   claim every branch in result.branches {
-    branch.source.row == 0 or changes[branch.source.row - 1].who == branch.change.by
+    if branch.previous is some(spot) { spot.row > 0 or branch.change.who == :gus }
+  }
+
+  // Gus has the first lane. Nobody has two, or has one without taking part in a change.
+  claim result.lanes.first() == :gus
+  claim every lane, person in result.lanes { not result.lanes[..lane].has(person) }
+  claim every person in result.lanes {
+    person == :gus or any change in changes { change.who == person or change.by == person }
   }
 
   lanes = lanes_for(changes)
@@ -35,6 +55,13 @@ pub fn diagram_of(changes: [Change]) -> Diagram {
     lanes,
     branches: List.filled_by(changes.size, index => branch_at(index, changes, lanes)),
   }
+}
+
+// Whether `row` has the last of these changes to `person`, or is the top row if there's none.
+spec fn is_latest_row(row: Int, person: Person, changes: [Change]) -> Bool {
+  0 <= row <= changes.size
+    and (row == 0 or changes[row - 1].who == person)
+    and every later in changes[row..] { later.who != person }
 }
 
 // People get lanes as they come into the story, so the diagram only ever grows to the right.

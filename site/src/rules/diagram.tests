@@ -1,3 +1,5 @@
+import ./envy { Bump, History }
+
 test "a branch starts where its giver last changed" {
   diagram = diagram_of([
     Change { time: 1, who: :ada, by: :gus, mood: :green },
@@ -14,4 +16,20 @@ test "a branch starts where its giver last changed" {
 
 test "with no changes there's only Gus" {
   expect diagram_of([]) == Diagram { lanes: [:gus], branches: [] }
+}
+
+test "a growing diagram keeps what's drawn, and no branch starts from an empty spot" (
+  pairs: List<(Person, Person)>,
+) {
+  var history = History()
+  for time, (first, second) in pairs {
+    before = diagram_of(history.changes)
+    history.record(Bump { time, first, second })
+    after = diagram_of(history.changes)
+    expect after.lanes.starts_with(before.lanes) and after.branches.starts_with(before.branches)
+  }
+
+  // Only Gus and Grandma are drawn in the top row.
+  expect diagram_of(history.changes).branches
+    .all(branch => branch.source.row > 0 or branch.change.by is :gus | :grandma)
 }
