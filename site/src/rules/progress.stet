@@ -18,12 +18,27 @@ pub fn Choice.puzzle(self) -> Puzzle {
 
 // After the last level come the streets, which go round in a circle.
 pub fn Choice.next(self) -> Choice {
+  claim if self == :street(streets.street_count) {
+    result == :street(1)
+  } else {
+    result.place() == @place() + 1
+  }
+
   match self {
     :level(number) => if number < level_count { :level(number + 1) } else { :street(1) }
     :street(number) => :street(number % streets.street_count + 1)
   }
 }
 
+// How many puzzles come before this one.
+spec fn Choice.place(self) -> Int {
+  match self {
+    :level(number) => number - 1
+    :street(number) => level_count + number - 1
+  }
+}
+
+// Players' stars are saved under these keys, so they can't change.
 fn Choice.key(self) -> Text {
   match self {
     :level(number) => "level {number}"
@@ -36,7 +51,12 @@ pub type StarCount = Int where 0 <= it <= 3
 pub type Progress { best: Map<Text, StarCount> }
 pub Progress is Json
 
-pub fn Progress.new() -> Progress { Progress { best: Map() } }
+pub fn Progress.new() -> Progress {
+  claim every choice: Choice { result.stars(choice) == 0 }
+
+  Progress { best: Map() }
+}
+
 pub fn Progress.stars(self, choice: Choice) -> StarCount { @best.get(choice.key()) else 0 }
 
 pub fn Progress.record(edit self, choice: Choice, stars: StarCount) {
@@ -45,12 +65,26 @@ pub fn Progress.record(edit self, choice: Choice, stars: StarCount) {
   // No star is ever taken away.
   claim every other: Choice { @stars(other) >= old @stars(other) }
 
+  // Winning one puzzle earns nothing for any other.
+  claim every other: Choice { other == choice or @stars(other) == old @stars(other) }
+
   if stars > @stars(choice) { @best[choice.key()] = stars }
 }
 
 pub fn Progress.first_unsolved(self) -> Choice {
+  claim every other: Choice {
+    if other.place() < result.place() { @stars(other) > 0 }
+  }
+
+  claim @stars(result) == 0 or every other: Choice { @stars(other) > 0 }
+
   var choice = Choice.level(1)
-  for _ in 0..level_count + streets.street_count {
+  for passed in 0..level_count + streets.street_count {
+    invariant passed == level_count + streets.street_count or choice.place() == passed
+    invariant every other: Choice {
+      if other.place() < passed { @stars(other) > 0 }
+    }
+
     if @stars(choice) == 0 { break }
     choice = choice.next()
   }
