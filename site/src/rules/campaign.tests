@@ -20,3 +20,21 @@ test "each puzzle is laid out properly" {
     }
   }
 }
+
+// Addresses and saved stars go by number, so a new puzzle has to go at the end.
+test "each number has the puzzle that it always had" {
+  expect puzzles.map(puzzle => (puzzle.title, puzzle.par())) == [
+    ("The New Mower", 1),
+    ("Word Gets Around", 1),
+    ("The Long Way Round", 1),
+    ("Not a Word to Cleo", 1),
+    ("Hank Isn’t Impressed", 1),
+    ("Tea with Grandma", 1),
+    ("Dead Heat", 1),
+    ("Second Thoughts", 1),
+    ("Keeping Up", 1),
+    ("Buyer’s Remorse", 2),
+    ("The Skeptics", 2),
+    ("Block Party", 2),
+  ]
+}

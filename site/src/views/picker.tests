@@ -59,6 +59,13 @@ test "an address that names no puzzle opens the first" {
   expect title(tab) == "The New Mower"
 }
 
+test "a shared address opens the street that it always has" {
+  tab = open_tab("/?street=42")
+  expect title(tab) == "Juniper Circle" and tab.texts(css(".caption")) == ["Street 42 · Par 1"]
+  expect tab.texts(css(".goal .who")) == ["Ben", "Dev", "Iris", "Spare Elsa"]
+  expect place_of(tab, "grandma") == "translate(67 157)"
+}
+
 test "a surprise street comes back from its address, and can be won" {
   set_time_limit(120s)
   tab = open_tab("/")
