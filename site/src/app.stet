@@ -14,6 +14,10 @@ import ./views/picker { Picker }
 import ./views/replay { Replay }
 import ./views/verdict { Verdict }
 
+// Only a shot saves stars, and nothing else on the page can overwrite them.
+claim never uses library.save_stars except [game.shoot]
+claim never uses Storage.set except [library.save_stars, sound.toggle]
+
 view Page() {
   var is_picking = false
   var is_reading_help = false

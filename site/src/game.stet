@@ -19,6 +19,10 @@ pub var aim = first_aim
 // The moment of the attempt that's on show.
 pub var now = 0
 
+// The attempt is at the puzzle that its stars will go to, and the moment on show is within it.
+tested claim @attempt.puzzle == @choice.puzzle()
+tested claim 0 <= @now <= @attempt.end_time()
+
 pub live pucks = @attempt.pucks_at(@now)
 pub live changes = @attempt.changes_before(@now)
 pub live ruling = @attempt.puzzle.goal.judge(@changes)

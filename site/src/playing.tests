@@ -26,6 +26,12 @@ pub fn greens(tab: BrowserTab) -> List<Text> {
 
 pub fn verdict(tab: BrowserTab) -> List<Text> { tab.texts(css(".verdict h3, .verdict p")) }
 
+// The best stars that are shown for the puzzle that's open.
+pub fn best(tab: BrowserTab) -> Text? {
+  if tab.count(css(".caption .stars")) == 0 { return none }
+  tab.attribute(css(".caption .stars"), "aria-label")
+}
+
 // The words beside the diagram, apart from its first row.
 pub fn steps(tab: BrowserTab) -> List<Text> {
   (headlines, details) = (tab.texts(css(".vine li b")), tab.texts(css(".vine li small")))

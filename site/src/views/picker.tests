@@ -1,6 +1,6 @@
-import test_tabs { BrowserTab, css, open_tab, wait }
+import test_tabs { BrowserTab, css, open_blank_tab, open_tab, wait }
 
-import ../playing { aim_of, place_of, shoot, shoot_as_shown, verdict }
+import ../playing { aim_of, best, place_of, shoot, shoot_as_shown, verdict }
 
 with test_tabs
 
@@ -30,6 +30,34 @@ test "the best stars are kept, and a new visit opens the first unsolved puzzle" 
   expect tab.texts(css(".total")) == ["3 of 36 stars"]
   expect tab.count(css(".picker li:first-child .earned")) == 3
     and tab.count(css(".picker .earned")) == 3
+}
+
+test "stars that were saved earlier are shown, each on its own puzzle" {
+  tab = open_blank_tab()
+  tab.store(:local, "green-with-envy", `{"best":{"level 1":2,"level 3":3,"street 2":1}}`)
+  tab.visit("/")
+  expect title(tab) == "Word Gets Around" and best(tab) is none
+  tab.visit("/?street=1")
+  expect best(tab) is none
+  tab.visit("/?street=2")
+  expect best(tab) == "1 of 3 stars"
+  tab.visit("/?puzzle=1")
+  expect best(tab) == "2 of 3 stars"
+  tab.click("Puzzles")
+  expect tab.texts(css(".total")) == ["5 of 36 stars"]
+}
+
+test "a win saves just the stars that it earned, and a loss saves none" {
+  set_time_limit(120s)
+  tab = open_tab("/?puzzle=1")
+  shoot(tab, 28.5, 80)
+  expect verdict(tab)[0] == "Out of order" and tab.stored(:local, "green-with-envy") is none
+  tab.click("Try again")
+  shoot(tab, 0.0, 5)
+  shoot(tab, 180.0, 5)
+  shoot(tab, -15.0, 30)
+  expect verdict(tab) == ["Green with envy!", "Solved in 3 shots. Par is 1."]
+  expect tab.stored(:local, "green-with-envy") == `{"best":{"level 1":1}}`
 }
 
 test "two tabs that win at the same time both keep their stars" {
