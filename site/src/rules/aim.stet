@@ -21,6 +21,12 @@ pub fn Aim.new(degrees: F64, power: Int) -> Aim {
 pub fn Aim.heading(self) -> Vector { Vector.toward(@degrees) }
 pub fn Aim.journey(self) -> Vector { @heading() * (F64(@power) * distance_per_power) }
 
-expect Aim(12.3, 50).degrees == 12.5
+expect Aim(12.3, 50).degrees == 12.5 and Aim(12.2, 50).degrees == 12.0
 expect Aim(180.5, 101) == Aim(-179.5, 100)
 expect Aim(-180.0, 0) == Aim(180.0, 5)
+
+test "every aim that the sliders give is kept as it is" {
+  for half_degrees in -359..=360 {
+    expect Aim(F64(half_degrees) / 2.0, 50).degrees == F64(half_degrees) / 2.0
+  }
+}

@@ -1,4 +1,5 @@
 import ./attempt { played }
+import ./outlines { fingerprint, outline }
 
 test "each puzzle's solution wins at par, with room for an unsteady hand on the last shot" {
   puzzle = puzzles[each(0..puzzles.size)]
@@ -37,4 +38,8 @@ test "each number has the puzzle that it always had" {
     ("The Skeptics", 2),
     ("Block Party", 2),
   ]
+
+  // This covers where everyone stands, and what's asked for.
+  expect fingerprint(puzzles[..12].map(outline))
+    == "4e8f087099a9edb1e37b3ed944f802afb35dad816168c0e0110b3ba692322b37"
 }

@@ -24,3 +24,7 @@ claim every person: Person {
   (person.temper == :stubborn) == (person is :hank | :iris)
     and (person.temper == :contented) == (person == :grandma)
 }
+
+// Renumbering the houses would change how ties come out.
+expect Person.all.sorted_by(person => person.house)
+  == [:gus, :ada, :ben, :cleo, :grandma, :dev, :elsa, :hank, :iris]

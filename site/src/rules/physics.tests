@@ -36,6 +36,13 @@ test "pucks bounce off the bend, the curbs and the barrier, but not the mouth of
   expect rests_at(slide([gus(0.0, 350.0, 200.0, 0.0)]), :gus, -52.0, 350.0)
 }
 
+test "a puck glances off either corner of the road" {
+  // It touches along a 3-4-5 triangle, with 50 still to travel.
+  side = each(-1.0, 1.0)
+  done = slide([gus(side * 73.8, street.mouth - 121.6, 0.0, 150.0)])
+  expect rests_at(done, :gus, side * (73.8 - 48.0), street.mouth - 21.6 - 14.0)
+}
+
 test "in a dead heat the lower house number goes first, on either side" {
   side = each(-1.0, 1.0)
   pucks = [

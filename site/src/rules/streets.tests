@@ -1,5 +1,4 @@
-import codec
-import sha256
+import ./outlines { fingerprint, outline }
 
 test "every street can be solved in one shot, with a degree to spare either way" {
   set_time_limit(120s)
@@ -17,14 +16,6 @@ test "a street depends on its number alone" {
   expect street(7) == street(7) and street(7).pucks != street(8).pucks
 }
 
-// All that makes a puzzle the one that was shared. The hint's aim and the story are free to change.
-fn outline(puzzle: Puzzle) -> Text {
-  names = puzzle.goal.order.map(person => person.name).join(" ")
-  spared = puzzle.goal.spared.map(person => person.name).join(" ")
-  places = puzzle.pucks.map(puck => "{puck.person.name} {puck.position.x} {puck.position.y}")
-  "{puzzle.title}, par {puzzle.par()}: turn [{names}], spare [{spared}], among {places.join(", ")}"
-}
-
 // These next two tests record the streets as they were first released. If either fails, addresses
 // that people have sent and stars that they've saved now belong to other puzzles, so mend the code.
 // A street is found by playing it, so a change to the physics or the rules can do that too.
@@ -37,8 +28,7 @@ test "street 42 is the one that was shared" {
 
 test "all 500 streets are the ones that were shared" {
   set_time_limit(120s)
-  outlines = List.filled_by(street_count, index => outline(street(index + 1)))
-  expect Set.of(outlines).size == 500
-  expect codec.hex(sha256.sha256(outlines.join("\n")))
-    == "ad097096f640e22624074832c22bdc134632a6e0e928a4f314be3298ecb5ed62"
+  all = List.filled_by(street_count, index => outline(street(index + 1)))
+  expect Set.of(all).size == 500
+  expect fingerprint(all) == "ad097096f640e22624074832c22bdc134632a6e0e928a4f314be3298ecb5ed62"
 }

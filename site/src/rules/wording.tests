@@ -16,3 +16,15 @@ test "any run of shots has a report exactly when it's over" (shots: List<(u16, u
   attempt = played(puzzles[Int(pick) % puzzles.size], aims)
   expect (report_on(attempt) is none) == (attempt.outcome() == :open)
 }
+
+test "the one who was next is the first whose place wasn't filled" {
+  // This shot turns Ada and then Ben.
+  mower = puzzles[0]
+  wrong = Puzzle { ..mower, goal: Goal { order: [:ada, :dev, :ben] } }
+  expect report_on(played(wrong, mower.solution))?.detail
+    == "Ben caught it from Ada, but Dev was next."
+
+  short = Puzzle { ..mower, goal: Goal { order: [:ada, :ben, :dev] } }
+  expect report_on(played(short, mower.solution + [Aim(180.0, 5), Aim(180.0, 5)]))
+    == Report { headline: "Out of shots", detail: "Dev was next." }
+}
