@@ -13,6 +13,17 @@ test "the first puzzle opens with only Gus and his lawn green" {
   expect tab.count(css(".lush")) == 1 and tab.count(css(".lawn-gus.lush")) == 1
 }
 
+test "each house shows the number that settles its owner's ties" {
+  tab = open_tab("/")
+  expect tab.texts(css(".owner"))
+    == ["Gus", "Ada", "Ben", "Cleo", "Grandma", "Dev", "Elsa", "Hank", "Iris"]
+  expect tab.texts(css(".house-number")) == ["1", "2", "3", "4", "5", "6", "7", "8", "9"]
+}
+
+test "a puzzle with a par of two has four shots" {
+  expect open_tab("/?puzzle=10").texts(css(".shots-left")) == ["4 shots left"]
+}
+
 test "a shot that hits nobody slides 16 units for each point of power" {
   tab = open_tab("/")
   shoot(tab, 0.0, 9)

@@ -1,6 +1,6 @@
 import test_tabs { css, open_tab, wait }
 
-import ./playing { aim_of, place_of, verdict }
+import ./playing { aim_of, place_of, shoot, verdict }
 
 with test_tabs
 
@@ -55,4 +55,13 @@ test "Space shoots the shot that the hint has lined up" {
   tab.press("space")
   wait(3s)
   expect verdict(tab).first() == "Green with envy!"
+}
+
+test "Space does nothing once the attempt is over" {
+  tab = open_tab("/?puzzle=4")
+  shoot(tab, 0.0, 10)
+  tab.type("Wind through the shots", "25")
+  tab.press_in("Wind through the shots", "space")
+  wait(2s)
+  expect verdict(tab)[0] == "Poor Cleo" and place_of(tab, "gus") == "translate(0 260)"
 }

@@ -94,6 +94,15 @@ test "a shared address opens the street that it always has" {
   expect place_of(tab, "grandma") == "translate(67 157)"
 }
 
+test "the last level leads to the first street" {
+  set_time_limit(120s)
+  tab = open_tab("/?puzzle=12")
+  shoot(tab, 8.0, 60)
+  shoot(tab, -48.5, 25)
+  tab.click("Next puzzle")
+  expect tab.address().ends_with("?street=1") and title(tab) == "Clover Court"
+}
+
 test "a surprise street comes back from its address, and can be won" {
   set_time_limit(120s)
   tab = open_tab("/")

@@ -51,3 +51,33 @@ test "starting over ends a replay" {
   wait(2s)
   expect place_of(tab, "gus") == "translate(0 300)" and tab.is_disabled("Replay")
 }
+
+test "aiming ends a look back" {
+  tab = open_tab("/")
+  shoot(tab, 0.0, 5)
+  tab.type("Wind through the shots", "25")
+  tab.type("Power", "6")
+  expect place_of(tab, "gus") == "translate(0 220)" and tab.count(css(".route")) == 1
+}
+
+test "a shot ends a replay, and plays at its own pace" {
+  tab = open_tab("/")
+  shoot(tab, 180.0, 5)
+  tab.click("Replay")
+  wait(200ms)
+  tab.click("Shoot")
+  expect tab.count(css("[aria-label=Pause]")) == 0 and tab.is_disabled("Replay")
+  wait(2s)
+  expect place_of(tab, "gus") == "translate(0 326)"
+}
+
+test "a collision that's at the very moment on show is still to come" {
+  // Gus covers 136 of 400 before he meets Cleo, which is exactly 34 notches. She goes on to Ben.
+  tab = open_tab("/?puzzle=4")
+  shoot(tab, 0.0, 25)
+  tab.type("Wind through the shots", "34")
+  expect greens(tab) == ["gus"]
+    and tab.texts(css(".to-come b")) == ["Cleo turned green", "Ben turned green"]
+  tab.type("Wind through the shots", "35")
+  expect greens(tab) == ["gus", "cleo"] and tab.texts(css(".to-come b")) == ["Ben turned green"]
+}

@@ -15,6 +15,13 @@ test "the order is listed, numbered on the pucks, and ticked off" {
   expect tab.texts(css(".tag .mark text")) == ["2"] and tab.count(css(".mark-ben .next")) == 1
 }
 
+test "someone who has to turn twice is numbered by their next place" {
+  tab = open_tab("/?puzzle=8")
+  expect tab.texts(css(".tag .mark text")) == ["1"]
+  shoot(tab, 13.5, 8)
+  expect tab.texts(css(".tag .mark text")) == ["2"]
+}
+
 test "a win is announced only once the pucks have stopped" {
   tab = open_tab("/")
   tab.type("Direction", "-15")
@@ -55,6 +62,7 @@ test "after running out of shots, the last can be taken back" {
 test "turning someone who was to be spared loses" {
   tab = open_tab("/?puzzle=4")
   expect tab.texts(css(".goal .who")) == ["Dev", "Elsa", "Spare Cleo"]
+  expect tab.count(css(".forbidden")) == 1 and tab.count(css(".mark-cleo .forbidden")) == 1
   shoot(tab, 0.0, 10)
   expect verdict(tab) == ["Poor Cleo", "Cleo was to be spared, but caught it from Gus."]
 }
