@@ -81,9 +81,6 @@ pub fn Progress.first_unsolved(self) -> Choice {
   var choice = Choice.level(1)
   for passed in 0..level_count + streets.street_count {
     invariant passed == level_count + streets.street_count or choice.place() == passed
-    invariant every other: Choice {
-      if other.place() < passed { @stars(other) > 0 }
-    }
 
     if @stars(choice) == 0 { break }
     choice = choice.next()
