@@ -9,7 +9,7 @@ only been tried in Chromium. Running it needs Node 22.15 or later.
 
     stet run --watch    # serves the game, and prints its address
     stet prove          # proves the claims
-    stet test           # runs the tests, some of them in Chromium
+    stet test --scripts # runs the tests, some of them in Chromium
     stet release        # writes the site to site/dist
 
 ## Playing
@@ -41,34 +41,53 @@ The brief left these open, so they're this game's own choices:
 - A shot is judged once its pucks have stopped, so a late bump can spoil it.
 - You get par plus two shots. A win within par is three stars, and each extra shot costs one.
 - If a shot reaches 2,000 impacts, the pucks stop where they are.
+- A number always means the same puzzle, so addresses and saved stars stay good. The streets are
+  found by playing them, so a change to the physics or the rules can break this.
 
 ## What's proved
 
-These hold for every input. The claims are in site/src/rules.
+These hold for every input, and say nothing of a call that panics. The claims are in site/src/rules.
 
-- **Spreading** (envy.stet). Every change belongs to a collision between those two people, and the
-  changes are in time order. Each collision leaves both people in the mood that the rules give, and
-  everyone else as they were. Only a green puck passes envy on, only Grandma cures, Grandma never
-  changes, and a stubborn neighbor turns only after a different puck has tempted them.
-- **Order** (physics.stet, attempt.stet). Given the collisions that are coming, the one that's
-  picked is the earliest, with ties settled as above. A shot always ends, its impacts are in time
-  order, and just those between two pucks are added to the history. Finding the collisions is only
-  tested.
+- **Spreading** (envy.stet). The changes are exactly those that the rules give for the collisions,
+  in time order. Only a green puck passes envy on, only Grandma cures, Grandma never changes, and
+  Hank and Iris turn only after bumps from two different green pucks.
+- **Order** (physics.stet). All through a shot, each impact is the earliest of all that are due,
+  with ties settled as above. None is left out short of the limit on impacts, only the pucks in an
+  impact change course, and a shot always ends. When two things will touch, and how they bounce,
+  are only tested.
+- **Shots** (attempt.stet). A shot starts where the last one ended, and strikes only Gus, with the
+  aim that was given. Earlier shots stand, and the history has exactly the shots' collisions between
+  pucks. Turning an aim into a direction and a distance is only tested, and so is taking back.
 - **Judging** (judge.stet, attempt.stet). A puzzle is solved exactly when the list's turnings of the
-  people that it names are the order. An attempt that's over takes no more shots, and three stars
-  means a win within par.
+  people that it names are the order, so a win turns nobody who was to be spared. It's spoiled
+  exactly when they leave the order, and the first to do so is blamed. Otherwise it stays open for
+  as long as someone is green and a shot is left. An attempt that's over takes no more shots.
+- **The moment on show** (attempt.stet). The changes for a moment are exactly those before it. Where
+  the pucks are at that moment is only tested.
 - **The diagram's layout** (diagram.stet). It has one branch for each change that it's given, in
-  order, from the lane of whoever caused the change to the lane of whoever changed. Drawing it is
-  only tested.
-- **Stars** (progress.stet). Recording a result never lowers a best score.
+  order, from the giver's latest change to the lane of whoever changed. A branch starts at the top
+  only if its giver hasn't changed, and nobody has two lanes. Drawing it is only tested.
+- **Stars** (attempt.stet, progress.stet). A win gets three stars within par, two at par plus one,
+  and one at par plus two. Anything else gets none. Recording a result keeps the better score for
+  that puzzle, and changes no other's. The search for the first unsolved puzzle finds it, if there
+  is one. That the page records the right result is only tested.
+
+The compiler also checks that only a shot saves stars, and that nothing else writes to the browser's
+storage but the sound switch (app.stet). A goal can't both ask for someone and spare them, which is
+checked as each goal is made.
 
 ## What's only tested
 
-- The geometry: shots that were worked out by hand, a dead heat, and random crowds, in which pucks
-  never overlap, leave the street or gain energy.
-- That every puzzle and all 500 streets can be solved at par, with some room for error.
+- The geometry: shots and ties that were worked out by hand, and random crowds, in which Grandma
+  stays put and pucks never overlap, leave the street or gain energy. The limit of 2,000 impacts.
+- That every puzzle and all 500 streets can be solved at par, with some room for error, and that
+  each number still has the title, layout, goal and par that it was released with. A script in test/
+  checks those again as JavaScript, which is what players run.
+- That stars are saved in the same form as before, and only when a winning shot ends.
 - All that the page shows and does: colors, the diagram's lines and words, verdicts, dragging, keys,
-  replay, interrupted shots and saved stars.
+  replay and interrupted shots. On each of the twelve puzzles, a run of random moves is compared with
+  the proved rules. After every event in a page test, the attempt has to be at the chosen puzzle, and
+  the moment on show within it (game.stet).
 
 Nothing checks how it sounds, or how the animations look.
 
