@@ -17,6 +17,14 @@ test "a win leads to the next puzzle, and Back returns" {
   expect title(tab) == "The New Mower"
 }
 
+test "Back returns to a puzzle that was won at the bare address" {
+  tab = open_tab("/")
+  shoot(tab, -15.0, 30)
+  tab.click("Next puzzle")
+  tab.back()
+  expect title(tab) == "The New Mower"
+}
+
 test "the best stars are kept, and a new visit opens the first unsolved puzzle" {
   tab = open_tab("/")
   shoot(tab, -15.0, 30)
