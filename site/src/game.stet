@@ -23,6 +23,9 @@ pub var now = 0
 tested claim @attempt.puzzle == @choice.puzzle()
 tested claim 0 <= @now <= @attempt.end_time()
 
+// The address leads to the puzzle on show, so that a reload or Back comes to the same one.
+tested claim library.choice_in_address() == @choice
+
 pub live pucks = @attempt.pucks_at(@now)
 pub live changes = @attempt.changes_before(@now)
 pub live ruling = @attempt.puzzle.goal.judge(@changes)

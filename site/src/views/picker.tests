@@ -95,6 +95,20 @@ test "an address that names no puzzle opens the first" {
   expect title(tab) == "The New Mower"
 }
 
+test "wherever a visit begins, its puzzle keeps its place in the history as stars are won" {
+  set_time_limit(120s)
+  tab = open_tab(each("/", "/?puzzle=13", "/?street=elm", "/?from=mail#top", "/?puzzle=1"))
+  tab.click("Puzzles")
+  tab.click(css("b", text: "6. Tea with Grandma"))
+  tab.store(:local, "green-with-envy", `{"best":{"level 1":3,"level 2":3}}`)
+  tab.back()
+  expect title(tab) == "The New Mower"
+  tab.reload()
+  expect title(tab) == "The New Mower"
+  tab.forward()
+  expect title(tab) == "Tea with Grandma"
+}
+
 test "a shared address opens the street that it always has" {
   tab = open_tab("/?street=42")
   expect title(tab) == "Juniper Circle" and tab.texts(css(".caption")) == ["Street 42 · Par 1"]
