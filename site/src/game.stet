@@ -44,6 +44,9 @@ task follow_address {
   restart on router.url
 
   open(library.choice_in_address())
+
+  // The first unsolved puzzle changes with each win, so the address is made to name this one.
+  if library.named_in_address() is none { router.replace(library.address_of(@choice)) }
 }
 
 fn open(chosen: Choice) {

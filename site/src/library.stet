@@ -22,10 +22,12 @@ pub fn address_of(choice: Choice) -> Href {
 }
 
 // An address that names no puzzle gets the first that's unsolved.
-pub fn choice_in_address() -> Choice {
+pub fn choice_in_address() -> Choice { named_in_address() else @saved.value.first_unsolved() }
+
+pub fn named_in_address() -> Choice? {
   if LevelNumber.of(number_in_address("puzzle") else 0) is some(number) { return :level(number) }
   if StreetNumber.of(number_in_address("street") else 0) is some(number) { return :street(number) }
-  @saved.value.first_unsolved()
+  none
 }
 
 fn number_in_address(name: Str) -> Int? { (try router.query(name)).to_int() }

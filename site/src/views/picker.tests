@@ -33,7 +33,9 @@ test "the best stars are kept, and a new visit opens the first unsolved puzzle" 
   shoot(tab, 180.0, 11)
   shoot(tab, -15.0, 30)
   tab.reload()
-  expect title(tab) == "Word Gets Around"
+  expect title(tab) == "The New Mower"
+  tab.visit("/")
+  expect title(tab) == "Word Gets Around" and tab.address() == "/?puzzle=2"
   tab.click("Puzzles")
   expect tab.texts(css(".total")) == ["3 of 36 stars"]
   expect tab.count(css(".picker li:first-child .earned")) == 3
