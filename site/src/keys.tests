@@ -31,6 +31,17 @@ test "a second press during a shot does nothing, and Z takes the shot back" {
   expect place_of(tab, "gus") == "translate(0 300)"
 }
 
+test "a win stays on show when Space is let go after the shot has ended" {
+  tab = open_tab("/")
+  tab.set_frame_rate(10)
+  tab.type("Direction", "-15")
+  tab.key_down("space")
+  wait(3s)
+  tab.key_repeat("space")
+  tab.key_up("space")
+  expect verdict(tab).first() == "Green with envy!"
+}
+
 test "a slider that has the focus keeps the arrow keys" {
   tab = open_tab("/")
   tab.press_in("Power", "right")
