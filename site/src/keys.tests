@@ -42,6 +42,31 @@ test "a win stays on show when Space is let go after the shot has ended" {
   expect verdict(tab).first() == "Green with envy!"
 }
 
+test "a held key takes one shot and does nothing more, however that shot ends" {
+  set_time_limit(120s)
+  (control, key) = each(("Power", "space"), ("Shoot", "space"), ("Shoot", "enter"))
+  (degrees, power, ending) = each(
+    ("0", "5", "2 shots left"),
+    ("-15", "30", "Green with envy!"),
+    ("28.5", "80", "Out of order"),
+  )
+
+  tab = open_tab("/")
+  tab.set_frame_rate(10)
+  tab.type("Direction", degrees)
+  tab.type("Power", power)
+  tab.focus(control)
+  tab.key_down(key)
+  for _ in 0..4 {
+    wait(1s)
+    tab.key_repeat(key)
+  }
+
+  tab.key_up(key)
+  wait(4s)
+  expect tab.texts(css(".shots-left, .verdict h3")) == [ending]
+}
+
 test "a slider that has the focus keeps the arrow keys" {
   tab = open_tab("/")
   tab.press_in("Power", "right")
