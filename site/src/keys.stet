@@ -23,6 +23,12 @@ pub const commands: List<Command<Key>> = [
 var listener = shortcuts.Listener()
 
 pub fn press(event: KeyEvent) {
+  // A held Space counts once, or it would go on to press the button that the verdict focuses.
+  if event.key == " " and event.repeat {
+    event.prevent_default()
+    return
+  }
+
   // A button that has the focus keeps Space, and a slider keeps the arrows. They also go back to
   // scrolling when there's nothing to aim.
   if event.key == " " and page.exists("button:focus") { return }
@@ -31,7 +37,7 @@ pub fn press(event: KeyEvent) {
   match key {
     :turn(degrees) => nudge(degrees, 0)
     :power(by) => nudge(0.0, by)
-    :shoot => if not event.repeat { game.shoot() }
+    :shoot => game.shoot()
     :call_off => aiming.call_off()
     :take_back => game.take_back()
     :start_over => game.start_over()
