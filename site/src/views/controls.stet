@@ -18,7 +18,7 @@ pub view Controls() {
       <input
         id="direction"
         type="range"
-        min="-180"
+        min="-179.5"
         max="180"
         step="0.5"
         disabled={not game.can_aim}
