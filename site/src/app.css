@@ -19,7 +19,10 @@ main {
 }
 
 .brief { grid-area: brief }
-.stage { grid-area: stage; position: relative; align-self: start }
+
+/* The street has to fit the window, since a finger on it aims and can't scroll. */
+.stage { grid-area: stage; position: relative; place-self: start center; width: min(100%, 100svh - 1rem) }
+
 .prompt {
   position: absolute;
   inset: auto 1.5% 4% 61%;

@@ -36,7 +36,7 @@
 .mark path { stroke: white; stroke-width: 3.5; stroke-linecap: round }
 .mark text { fill: var(--ink); font-size: 18px; font-weight: 700; text-anchor: middle }
 
-@media (max-width: 520px) {
+@media (max-width: 520px), (max-height: 520px) {
   .mark > * { scale: 1.35 }
   .name { font-size: 25px; translate: 0 4px }
 }
