@@ -101,3 +101,10 @@ test "Space does nothing once the attempt is over" {
   wait(2s)
   expect verdict(tab)[0] == "Poor Cleo" and place_of(tab, "gus") == "translate(0 260)"
 }
+
+test "an arrow key doesn't scroll the street off the top of a narrow window" {
+  tab = open_tab("/")
+  tab.resize(900, 700)
+  tab.press("left")
+  expect tab.bounding_box(css(".board")).y > -1.0
+}
