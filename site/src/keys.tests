@@ -108,3 +108,18 @@ test "an arrow key doesn't scroll the street off the top of a narrow window" {
   tab.press("left")
   expect tab.bounding_box(css(".board")).y > -1.0
 }
+
+test "every key that aims brings the whole street into view, in any window" {
+  set_time_limit(120s)
+  (width, height) = each((320, 568), (640, 360), (900, 700), (932, 340), (1280, 600))
+  tab = open_tab("/?puzzle=12")
+  tab.resize(width, height)
+  for command in commands.filter(command => command.id is :turn(_) | :power(_)) {
+    tab.press(command.keys)
+    board = tab.bounding_box(css(".board"))
+
+    // A page scrolls by whole pixels.
+    expect board.y > -1.0 and board.y + board.height < F64(height) + 1.0
+    expect tab.is_focused("Shoot")
+  }
+}
