@@ -44,8 +44,10 @@ pub fn press(event: KeyEvent) {
   }
 }
 
-// This moves the focus to Shoot, so that Space doesn't press some other button instead.
+// This moves the focus to Shoot, so that Space doesn't press some other button instead. The browser
+// scrolls to the focus, so the street has to be brought back.
 fn nudge(degrees: F64, power: Int) {
   game.set_aim(game.aim.degrees + degrees, game.aim.power + power)
   Window.focus("shoot")
+  Window.scroll_into_view("board")
 }

@@ -14,6 +14,7 @@ pub view Board() {
   live is_aiming = game.can_aim and game.is_up_to_date
 
   <svg
+    id="board"
     class="board"
     viewBox="{-size / 2.0} {-size / 2.0} {size} {size}"
     role="group"
