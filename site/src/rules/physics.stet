@@ -159,6 +159,15 @@ fn Puck.time_to_meet(self, other: Puck) -> F64? {
 }
 
 fn Frame.pucks_at(self, tick: Int) -> List<Puck> {
+  // Each puck goes straight on, at a steady speed.
+  claim result.size == @pucks.size
+  claim every i, puck in @pucks {
+    identical(result[i], Puck {
+      ..puck,
+      position: puck.position + puck.velocity * F64(tick - @tick),
+    })
+  }
+
   @pucks.map(puck => Puck { ..puck, position: puck.position + puck.velocity * F64(tick - @tick) })
 }
 
@@ -170,6 +179,11 @@ fn Frame.after(self, impact: Impact) -> Frame {
     puck.person == impact.person
       or impact.obstacle == :neighbor(puck.person)
       or identical(result.pucks[i].velocity, puck.velocity)
+  }
+
+  // A bounce doesn't shift anyone from where they've slid to.
+  claim every i, puck in @pucks_at(impact.tick) {
+    identical(result.pucks[i].position, puck.position)
   }
 
   moved = @pucks_at(impact.tick)
@@ -192,7 +206,17 @@ fn Puck.rebound(self, other: Puck) -> Vector {
   @velocity - (@velocity - other.velocity).along(@position - other.position) * share
 }
 
-fn at_rest(pucks: [Puck]) -> List<Puck> { pucks.map(puck => Puck { ..puck, velocity: Vector {} }) }
+fn at_rest(pucks: [Puck]) -> List<Puck> {
+  // Everyone stops where they are, so no motion is left over for the next shot.
+  claim result.size == pucks.size
+  claim every i, puck in pucks {
+    result[i].person == puck.person and identical(result[i].position, puck.position)
+  }
+
+  claim every puck in result { puck.velocity.x == 0.0 and puck.velocity.y == 0.0 }
+
+  pucks.map(puck => Puck { ..puck, velocity: Vector {} })
+}
 
 pub fn puck_of(pucks: [Puck], person: Person) -> Puck {
   pucks.first_where(puck => puck.person == person) else panic("{person.title} isn't on the street")
