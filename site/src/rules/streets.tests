@@ -1,4 +1,5 @@
 import ./outlines { fingerprint, outline }
+import ./physics { puck_of }
 
 test "every street can be solved in one shot, with a degree to spare either way" {
   set_time_limit(120s)
@@ -31,4 +32,16 @@ test "all 500 streets are the ones that were shared" {
   all = List.filled_by(street_count, index => outline(street(index + 1)))
   expect Set.of(all).size == 500
   expect fingerprint(all) == "ad097096f640e22624074832c22bdc134632a6e0e928a4f314be3298ecb5ed62"
+}
+
+test "a real shot that skims the bend stops at the limit on impacts, and play goes on" {
+  // The first shot leaves Gus a hair from the bend, and the second sends him along it.
+  attempt = played(street(213), [Aim(-138.0, 26), Aim(64.0, 100)])
+  expect attempt.shots[1].slide.impacts.size == 2000 and attempt.outcome() == :open
+
+  // He's left touching the bend, and a shot from there mustn't go through it.
+  for degrees in 0..360 {
+    gus = puck_of(attempt.slide_for(Aim(F64(degrees), 5)).resting, :gus)
+    expect gus.position.length() < 273.001
+  }
 }
