@@ -12,12 +12,27 @@ only been tried in Chromium. Running it needs Node 22.15 or later.
     stet test --scripts # runs the tests, some of them in Chromium
     stet release        # writes the site to site/dist
 
+## Questions for the owner
+
+The brief doesn't settle these.
+
+- **Should a shot ever be cut short?** The pucks stop at 2,000 impacts, and any bump that was still
+  to come doesn't happen. It's very rare, but on street 213, -138° at 26% and then 64° at 100% gets
+  there by skimming the bend. A higher limit would make it rarer, with more to draw.
+- **Should a win be saved as its shot is taken?** It's saved when the pucks stop, so reloading or
+  changing puzzle before then loses it, even with the whole order ticked off. Saving sooner would
+  reward a shot that's taken back. A reload also forgets an unfinished attempt.
+- **Should a win need its people to stay green?** It doesn't, so a puzzle can be won with some of
+  them cured again. Requiring it would change which shots win, including the hint for puzzle 12.
+- **Should hints or taking back cost stars?** They're free, so the light bulb earns all three.
+
 ## Playing
 
 Drag back anywhere on the street and let go, or use the sliders, or the arrow keys and Space. Click
 a row of the diagram to see that collision again. The light bulb lines up a shot that works, and
 starts over if you've strayed from its plan. Your best stars are kept in the browser, and each
-puzzle has its own address, such as `?street=42`.
+puzzle has its own address, such as `?street=42`. The front page opens your first unsolved puzzle,
+and takes its address.
 
 ## The rules
 
@@ -53,8 +68,8 @@ These hold for every input, and say nothing of a call that panics. The claims ar
   Hank and Iris turn only after bumps from two different green pucks.
 - **Order** (physics.stet). All through a shot, each impact is the earliest of all that are due,
   with ties settled as above. None is left out short of the limit on impacts, only the pucks in an
-  impact change course, and a shot always ends. When two things will touch, and how they bounce,
-  are only tested.
+  impact change course, and a shot always ends. Pucks slide straight from one impact to the next,
+  and stop where they've got to. When two things will touch, and how they bounce, are only tested.
 - **Shots** (attempt.stet). A shot starts where the last one ended, and strikes only Gus, with the
   aim that was given. Earlier shots stand, and the history has exactly the shots' collisions between
   pucks. Turning an aim into a direction and a distance is only tested, and so is taking back.
@@ -86,8 +101,9 @@ checked as each goal is made.
 - That stars are saved in the same form as before, and only when a winning shot ends.
 - All that the page shows and does: colors, the diagram's lines and words, verdicts, dragging, keys,
   replay and interrupted shots. On each of the twelve puzzles, a run of random moves is compared with
-  the proved rules. After every event in a page test, the attempt has to be at the chosen puzzle, and
-  the moment on show within it (game.stet).
+  the proved rules. After every event in a page test, the attempt has to be at the chosen puzzle, the
+  address has to lead there, and the moment on show has to be within the attempt (game.stet).
+- That the street fits in windows of many shapes, and comes into view when a key aims.
 
 Nothing checks how it sounds, or how the animations look.
 
