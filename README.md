@@ -12,20 +12,6 @@ only been tried in Chromium. Running it needs Node 22.15 or later.
     stet test --scripts # runs the tests, some of them in Chromium
     stet release        # writes the site to site/dist
 
-## Questions for the owner
-
-The brief doesn't settle these.
-
-- **Should a shot ever be cut short?** The pucks stop at 2,000 impacts, and any bump that was still
-  to come doesn't happen. It's very rare, but on street 213, -138° at 26% and then 64° at 100% gets
-  there by skimming the bend. A higher limit would make it rarer, with more to draw.
-- **Should a win be saved as its shot is taken?** It's saved when the pucks stop, so reloading or
-  changing puzzle before then loses it, even with the whole order ticked off. Saving sooner would
-  reward a shot that's taken back. A reload also forgets an unfinished attempt.
-- **Should a win need its people to stay green?** It doesn't, so a puzzle can be won with some of
-  them cured again. Requiring it would change which shots win, including the hint for puzzle 12.
-- **Should hints or taking back cost stars?** They're free, so the light bulb earns all three.
-
 ## Playing
 
 Drag back anywhere on the street and let go, or use the sliders, or the arrow keys and Space. Click
@@ -52,10 +38,14 @@ The brief left these open, so they're this game's own choices:
 - Being tempted and being cured are changes, so they're in the diagram, but only turning green
   counts toward the order.
 - The people in the order have to turn in exactly that order and no more often, and anyone who is to
-  be spared mustn't turn. The others are free. A cure doesn't undo a place that's been filled.
-- A shot is judged once its pucks have stopped, so a late bump can spoil it.
-- You get par plus two shots. A win within par is three stars, and each extra shot costs one.
-- If a shot reaches 2,000 impacts, the pucks stop where they are.
+  be spared mustn't turn. The others are free. A win doesn't need its people to stay green, since a
+  cure doesn't undo a place that's been filled.
+- A shot is judged once its pucks have stopped, so a late bump can spoil it. A win is saved only
+  then, so reloading or changing puzzle sooner loses it. A reload also forgets an unfinished attempt.
+- You get par plus two shots. A win within par is three stars, and each extra shot costs one. Stars
+  count shots and nothing else, so hints and taking back are free.
+- If a shot reaches 2,000 impacts, the pucks stop where they are, and any bump that was still to
+  come doesn't happen.
 - A number always means the same puzzle, so addresses and saved stars stay good. The streets are
   found by playing them, so a change to the physics or the rules can break this.
 
