@@ -57,6 +57,53 @@ test "stars that were saved earlier are shown, each on its own puzzle" {
   expect tab.texts(css(".total")) == ["5 of 36 stars"]
 }
 
+fn total(tab: BrowserTab) -> Text {
+  tab.click("Puzzles")
+  shown = tab.texts(css(".total")).join("")
+  tab.click("Close")
+  shown
+}
+
+test "one damaged entry leaves the other stars on show, and they survive a win" {
+  tab = open_blank_tab()
+  tab.store(:local, "green-with-envy", `{"best":{"level 1":3,"level 2":7,"level 3":2}}`)
+  tab.visit("/")
+  expect tab.address() == "/?puzzle=2" and total(tab) == "5 of 36 stars"
+  tab.visit("/?puzzle=4")
+  shoot(tab, -21.0, 65)
+  tab.reload()
+  expect total(tab) == "8 of 36 stars"
+  expect tab.stored(:local, "green-with-envy") == `{"best":{"level 1":3,"level 3":2,"level 4":3}}`
+}
+
+test "an entry that isn't a whole number from 0 to 3 counts as no stars, and can be won afresh" {
+  tab = open_blank_tab()
+  tab.store(
+    :local,
+    "green-with-envy",
+    `{"best":{"level 1":"three","level 2":-1,"level 3":1.5,"level 4":null,"level 5":2,"street 2":1}}`,
+  )
+
+  tab.visit("/?street=2")
+  expect total(tab) == "2 of 36 stars" and best(tab) == "1 of 3 stars"
+  tab.visit("/?puzzle=1")
+  shoot(tab, -15.0, 30)
+  expect total(tab) == "5 of 36 stars"
+  tab.visit("/?street=2")
+  expect best(tab) == "1 of 3 stars"
+}
+
+test "saved text that can't be read at all shows no stars, and a win sets it aside" {
+  unreadable = each(`{"best":{"level 2":3`, `{"best":[3]}`)
+  tab = open_blank_tab()
+  tab.store(:local, "green-with-envy", unreadable)
+  tab.visit("/")
+  expect total(tab) == "0 of 36 stars" and tab.stored(:local, "green-with-envy") == unreadable
+  shoot(tab, -15.0, 30)
+  expect tab.stored(:local, "green-with-envy") == `{"best":{"level 1":3}}`
+  expect tab.stored(:local, "green-with-envy.unread") == unreadable
+}
+
 test "a win saves just the stars that it earned, and a loss saves none" {
   set_time_limit(120s)
   tab = open_tab("/?puzzle=1")
