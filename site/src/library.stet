@@ -5,7 +5,7 @@ import storage
 import ./rules/progress { Choice, LevelNumber, Progress, StarCount }
 import ./rules/streets { StreetNumber }
 
-live saved = storage.slot("green-with-envy", Progress())
+live saved = storage.slot("green-with-envy", Progress(), from_text: progress.from_saved)
 pub live is_newcomer = @saved.value == Progress()
 
 pub fn best_stars(choice: Choice) -> Int { @saved.value.stars(choice) }

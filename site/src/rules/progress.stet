@@ -57,6 +57,8 @@ pub fn Progress.new() -> Progress {
   Progress { best: Map() }
 }
 
+pub fn from_saved(text: Str) -> Progress? { json.try_decode<Progress>(text) }
+
 pub fn Progress.stars(self, choice: Choice) -> StarCount { @best.get(choice.key()) else 0 }
 
 pub fn Progress.record(edit self, choice: Choice, stars: StarCount) {

@@ -8,6 +8,66 @@ test "stars are saved as they always have been" {
   expect json.decode<Progress>(saved) == progress
 }
 
+// What might be saved for a puzzle.
+type Entry =
+  | stars(StarCount)
+  | stars_with_a_point(StarCount)
+  | too_many(u32)
+  | negative(u32)
+  | fraction(StarCount)
+  | huge
+  | quoted(StarCount)
+  | text(Text)
+  | bool(Bool)
+  | null
+  | list(StarCount, depth: u8)
+  | object(StarCount)
+
+fn Entry.written(self) -> Text {
+  match self {
+    :stars(count) => "{count}"
+    :stars_with_a_point(count) => "{count}.0"
+    :too_many(excess) => "{4 + Int(excess)}"
+    :negative(size) => "{-1 - Int(size)}"
+    :fraction(whole) => "{whole}.5"
+    :huge => "1e999"
+    :quoted(count) => json.quote("{count}")
+    :text(words) => json.quote(words)
+    :bool(truth) => "{truth}"
+    :null => "null"
+    :list(count, depth) => "[".repeat(Int(depth) + 1) + "{count}" + "]".repeat(Int(depth) + 1)
+    :object(count) => json.fill(`{"level 1": ?}`, count)
+  }
+}
+
+fn Entry.worth(self) -> Int {
+  match self {
+    :stars(count) | :stars_with_a_point(count) => count
+    else => 0
+  }
+}
+
+// A puzzle may be listed twice, as when another's key has been damaged into its own.
+test "each puzzle has the stars that were saved for it, whatever else is, and keeps them" (
+  entries: List<(Choice, Entry)>,
+  won: Choice,
+) {
+  members = entries.map(((choice, entry)) => "{json.quote(choice.key())}:{entry.written()}")
+  var progress = from_saved(`{"best":{` + members.join(",") + `}}`) else panic("it's unreadable")
+  for (choice, _) in entries {
+    earned = entries.filter(it => it.0 == choice).map(it => it.1.worth()).max()
+    expect progress.stars(choice) == earned
+  }
+
+  progress.record(won, 3)
+  expect from_saved(json.encode(progress)) == progress
+  expect json.decode<Progress>(json.encode(progress)) == progress
+}
+
+test "text that has no list of entries can't be read" {
+  expect from_saved(each("", "3", "[]", `{}`, `{"best":null}`, `{"best":[]}`, `{"best":{`)) is none
+}
+
 test "winning every puzzle in turn leads through the levels and then the streets" {
   var progress = Progress()
   for number in 1..=12 {
