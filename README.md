@@ -46,6 +46,9 @@ The brief left these open, so they're this game's own choices:
   count shots and nothing else, so hints and taking back are free.
 - If a shot reaches 2,000 impacts, the pucks stop where they are, and any bump that was still to
   come doesn't happen.
+- A saved entry that isn't a whole number from 0 to 3 counts as no stars for that puzzle alone, and
+  the next win drops it. A puzzle that's listed twice gets the better entry. Saved text that can't be
+  read at all counts as no stars, and the next win copies it to the key `green-with-envy.unread`.
 - A number always means the same puzzle, so addresses and saved stars stay good. The streets are
   found by playing them, so a change to the physics or the rules can break this.
 
@@ -88,7 +91,8 @@ checked as each goal is made.
 - That every puzzle and all 500 streets can be solved at par, with some room for error, and that
   each number still has the title, layout, goal and par that it was released with. A script in test/
   checks those again as JavaScript, which is what players run.
-- That stars are saved in the same form as before, and only when a winning shot ends.
+- That stars are saved in the same form as before, and only when a winning shot ends. That each
+  puzzle keeps its stars among generated entries, sound and damaged.
 - All that the page shows and does: colors, the diagram's lines and words, verdicts, dragging, keys,
   replay and interrupted shots. On each of the twelve puzzles, a run of random moves is compared with
   the proved rules. After every event in a page test, the attempt has to be at the chosen puzzle, the

@@ -57,7 +57,23 @@ pub fn Progress.new() -> Progress {
   Progress { best: Map() }
 }
 
-pub fn from_saved(text: Str) -> Progress? { json.try_decode<Progress>(text) }
+// This is none if the text can't be read at all.
+pub fn from_saved(text: Str) -> Progress? { json.try_decode<Progress>(text) else salvage(text) }
+
+// Reads the entries one by one, so that a damaged one costs no other puzzle its stars.
+fn salvage(text: Str) -> Progress? {
+  options = json.Options { allow_duplicates: true, keep_deeper_raw: true }
+  saved = json.parse_with(text, options) catch _ { return none }
+  entries = saved.at("best").entries() catch _ { return none }
+  var best = Map<Text, StarCount>()
+  for entry in entries {
+    if entry.value.value() is not :number(_) { continue }
+    stars = entry.value.decimal(min: 0, max: 3, places: 0) catch _ { continue }
+    best[entry.name] = max(stars, best.get(entry.name) else 0)
+  }
+
+  Progress { best }
+}
 
 pub fn Progress.stars(self, choice: Choice) -> StarCount { @best.get(choice.key()) else 0 }
 

@@ -16,7 +16,7 @@ type Entry =
   | negative(u32)
   | fraction(StarCount)
   | huge
-  | quoted(StarCount)
+  | quoted(StarCount, zeros: u8)
   | text(Text)
   | bool(Bool)
   | null
@@ -31,7 +31,8 @@ fn Entry.written(self) -> Text {
     :negative(size) => "{-1 - Int(size)}"
     :fraction(whole) => "{whole}.5"
     :huge => "1e999"
-    :quoted(count) => json.quote("{count}")
+    :quoted(count, zeros) =>
+      json.quote(if zeros == 0 { "{count}" } else { "{count}." + "0".repeat(zeros) })
     :text(words) => json.quote(words)
     :bool(truth) => "{truth}"
     :null => "null"
