@@ -78,3 +78,14 @@ test "a diagram with everyone in it fits on a phone" {
   expect not tab.overflows_horizontally(css("html"))
     and not tab.overflows_horizontally(css(".vine"))
 }
+
+test "puzzle 12's words aren't cut off on a narrow phone" {
+  set_time_limit(120s)
+  (width, height) = each((320, 568), (360, 740), (375, 667))
+  tab = open_tab("/?puzzle=12")
+  tab.resize(width, height)
+  shoot(tab, 8.0, 60)
+  shoot(tab, -48.5, 25)
+  expect tab.count(css(".vine li")) == 11 and steps(tab).last() == "Elsa was cured: by Grandma"
+  expect not tab.overflows_horizontally(css("html, .vine, .step, .step *"))
+}
