@@ -1,4 +1,4 @@
-import test_tabs { BrowserTab, css, open_tab, wait }
+import test_tabs { BoundingBox, BrowserTab, css, open_tab, wait }
 
 import ../playing { shoot, steps }
 
@@ -87,5 +87,67 @@ test "puzzle 12's words aren't cut off on a narrow phone" {
   shoot(tab, 8.0, 60)
   shoot(tab, -48.5, 25)
   expect tab.count(css(".vine li")) == 11 and steps(tab).last() == "Elsa was cured: by Grandma"
+  expect_readable(tab)
+}
+
+fn middle(box: BoundingBox) -> F64 { box.y + box.height / 2.0 }
+
+// Each row's words are whole, at full size, and level with the face that they're about.
+fn expect_readable(tab: BrowserTab) {
   expect not tab.overflows_horizontally(css("html, .vine, .step, .step *"))
+  (vine, picture) = (tab.bounding_box(css(".vine")), tab.bounding_box(css(".vine > svg")))
+  rows = tab.bounding_boxes(css(".vine li"))
+  (headlines, details) =
+    (tab.bounding_boxes(css(".step b")), tab.bounding_boxes(css(".step small")))
+  faces =
+    tab.bounding_boxes(css(".node.row-0:has(.person-gus) > circle, .node:not(.row-0) > circle"))
+  expect faces.size == rows.size
+  for index, row in rows {
+    for (words, least_height) in [(headlines[index], 15.0), (details[index], 14.0)] {
+      expect picture.x + picture.width <= words.x and words.x + words.width <= vine.x + vine.width
+      expect row.y <= words.y and words.y + words.height <= row.y + row.height
+      expect words.height >= least_height
+    }
+
+    face = faces[index]
+    expect middle(face).is_near(middle(row), 1.0) and face.x + face.width <= row.x
+    expect face.width >= 20.0 and face.width.is_near(face.height, 0.5)
+  }
+
+  // A branch starts at a face and ends at one, however narrow the picture is.
+  all_faces = tab.bounding_boxes(css(".node > circle"))
+  for row in 1..rows.size {
+    line = tab.bounding_box(css(".branch.row-{row}"))
+    (face, ends) = (faces[row], [line.x, line.x + line.width])
+    expect (line.y + line.height).is_near(middle(face), 3.0)
+    expect ends.any(x => (x - face.x - face.width / 2.0).abs() < face.width * 0.75)
+    expect all_faces.any(giver => {
+      line.y.is_near(middle(giver), 3.0)
+        and ends.any(x => x.is_near(giver.x + giver.width / 2.0, 3.0))
+    })
+  }
+}
+
+test "with any number of people in the diagram, every row can be read in any window" {
+  set_time_limit(180s)
+
+  // Of a fan of first shots, these make the longest diagram for each number of lanes.
+  (people, degrees, power) = each(
+    (2, 88.0, 100),
+    (3, 28.0, 60),
+    (4, 82.0, 30),
+    (5, 27.0, 60),
+    (6, 27.0, 100),
+    (7, 16.0, 100),
+    (8, 12.0, 100),
+    (9, 68.0, 100),
+  )
+
+  tab = open_tab("/?puzzle=12")
+  shoot(tab, degrees, power)
+  expect Person.all.count(person => tab.count(css(".node .person-{person.name}")) > 0) == people
+  for (width, height) in [(320, 568), (360, 740), (375, 667), (640, 360), (921, 920), (1280, 800)] {
+    tab.resize(width, height)
+    expect_readable(tab)
+  }
 }
