@@ -20,6 +20,9 @@ starts over if you've strayed from its plan. Your best stars are kept in the bro
 puzzle has its own address, such as `?street=42`. The front page opens your first unsolved puzzle,
 and takes its address.
 
+In any window from 320 pixels wide, each row of the diagram can be read in full beside its branch.
+Where room is short, the picture narrows and the words keep their size.
+
 ## The rules
 
 - Colors change only when two pucks collide. A green puck turns whoever it touches.
@@ -97,6 +100,7 @@ checked as each goal is made.
   replay and interrupted shots. On each of the twelve puzzles, a run of random moves is compared with
   the proved rules. After every event in a page test, the attempt has to be at the chosen puzzle, the
   address has to lead there, and the moment on show has to be within the attempt (game.stet).
+- That every row of the diagram can be read, with two to nine people in it, in six windows.
 - That the street fits in windows of many shapes, and comes into view when a key aims.
 
 Nothing checks how it sounds, or how the animations look.

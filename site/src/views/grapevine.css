@@ -1,6 +1,9 @@
 .vine { display: flex; align-items: start; min-height: 0; overflow: auto }
-svg { flex: none; max-width: none }
-ol { flex: 1; margin: 0; padding: 0; list-style: none }
+
+/* The words take all the width that they need, and the picture gives way. */
+.picture { flex: 0 1 auto; min-width: 0 }
+.picture svg { overflow: visible }
+ol { flex: 1 0 auto; margin: 0; padding: 0; list-style: none }
 li { height: 42px; margin: 0 }
 
 .step {

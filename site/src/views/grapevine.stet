@@ -54,11 +54,14 @@ view Step(branch: Branch) {
   </li>
 }
 
+// Where room is short, the style sheet narrows this picture to make way for the words. Its rows
+// keep their height, so the lines are squeezed sideways, and each face shrinks within its own row.
 view Branches(diagram: Diagram) {
   live spacing = lane_width(diagram)
   live width = (diagram.lanes.size - 1) * @spacing + 2 * (face_radius + 4)
+  live height = (diagram.branches.size + 1) * row_height
 
-  <svg width={@width} height={(diagram.branches.size + 1) * row_height} aria-hidden="true">
+  <svg class="picture" width={@width} height={@height} aria-hidden="true">
     for tip in ["green", "tempted", "content"] {
       <marker
         id="tip-{tip}"
@@ -73,19 +76,24 @@ view Branches(diagram: Diagram) {
         <path d="M0 0 L10 5 L0 10 z"/>
       </marker>
     }
-    // Dashed lines go first, so that a solid one covers them where they share a lane.
-    for branch in diagram.branches.sorted_by(it => it.change.mood is not :tempted(_))
-        key branch.spot.row {
-      if branch.previous is some(previous) {
-        <path class="thread" d="M{x_of(previous, @spacing)} {y_of(previous)} V{y_of(branch.spot)}"/>
+    <svg viewBox="0 0 {@width} {@height}" preserveAspectRatio="none">
+      // Dashed lines go first, so that a solid one covers them where they share a lane.
+      for branch in diagram.branches.sorted_by(it => it.change.mood is not :tempted(_))
+          key branch.spot.row {
+        if branch.previous is some(previous) {
+          <path
+            class="thread"
+            d="M{x_of(previous, @spacing)} {y_of(previous)} V{y_of(branch.spot)}"
+          />
+        }
+        mood = mood_name(branch.change.mood)
+        <path
+          class="branch to-{mood} row-{branch.spot.row}"
+          marker-end="url(#tip-{mood})"
+          d={route(branch, @spacing)}
+        />
       }
-      mood = mood_name(branch.change.mood)
-      <path
-        class="branch to-{mood} row-{branch.spot.row}"
-        marker-end="url(#tip-{mood})"
-        d={route(branch, @spacing)}
-      />
-    }
+    </svg>
     for lane, person in diagram.lanes key person {
       if person is :gus | :grandma {
         <Node
@@ -93,6 +101,7 @@ view Branches(diagram: Diagram) {
           mood={mood_after([], person)}
           spot={Spot { row: 0, lane }}
           spacing={@spacing}
+          width={@width}
         />
       }
     }
@@ -102,17 +111,22 @@ view Branches(diagram: Diagram) {
         mood={branch.change.mood}
         spot={branch.spot}
         spacing={@spacing}
+        width={@width}
       />
     }
   </svg>
 }
 
-view Node(person: Person, mood: Mood, spot: Spot, spacing: Int) {
-  <g
-    class="node row-{spot.row}"
-    transform="translate({x_of(spot, spacing)} {y_of(spot)}) scale(0.6)"
-  >
-    <circle r="28"/>
-    <Face person={person} mood={mood}/>
-  </g>
+view Node(person: Person, mood: Mood, spot: Spot, spacing: Int, width: Int) {
+  live top = spot.row * row_height
+
+  <svg y={@top} height={row_height} viewBox="0 {@top} {width} {row_height}">
+    <g
+      class="node row-{spot.row}"
+      transform="translate({x_of(spot, spacing)} {y_of(spot)}) scale(0.6)"
+    >
+      <circle r="28"/>
+      <Face person={person} mood={mood}/>
+    </g>
+  </svg>
 }
