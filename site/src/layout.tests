@@ -1,14 +1,16 @@
 // What's in view, without scrolling, in a window that's wider than it is tall.
-import test_tabs { BrowserTab, css, open_blank_tab }
+import test_tabs { BrowserTab, css, open_blank_tab, wait }
 
-import ./playing { shoot, verdict }
+import ./playing { shoot, shoot_as_shown, verdict }
 
 with test_tabs
 
 data Screen { tab: BrowserTab, width: Int, height: Int }
 
-fn open_in(width: Int, height: Int, address: Str) -> Screen {
+// A touch screen gets bigger buttons, which take more room.
+fn open_in(width: Int, height: Int, address: Str, has_touch: Bool = false) -> Screen {
   tab = open_blank_tab()
+  if has_touch { tab.add_touch_screen() }
   tab.resize(width, height)
   tab.visit(address)
   Screen { tab, width, height }
@@ -44,4 +46,96 @@ test "a win on a sideways phone shows the street, the headline and Next puzzle" 
   expect verdict(screen.tab)[0] == "Green with envy!"
   expect screen.tab.texts(css(".verdict .primary")) == ["Next puzzle"]
   screen.expect_in_view([".board", ".verdict h3", ".verdict .primary"])
+}
+
+// The smallest, the squarest and the flattest, and some on each side of where the layout changes.
+const wide_windows: List<(Int, Int)> = [
+  (640, 360), (640, 504), (640, 505), (640, 639), (844, 390), (900, 700), (921, 920), (932, 430),
+  (992, 991), (993, 505), (993, 992), (1280, 504), (1920, 360), (3840, 2160),
+]
+
+fn Screen.resize(edit self, width: Int, height: Int) {
+  @tab.resize(width, height)
+  (@width, @height) = (width, height)
+}
+
+fn Screen.expect_street_with(self, selectors: [Str]) {
+  @expect_in_view([".board"] + selectors)
+  expect @tab.bounding_box(css(".board")).height > F64(@height) / 2.0
+  expect not @tab.overflows_horizontally(css("html, .shot"))
+}
+
+fn Screen.expect_opening(self) {
+  @expect_street_with([".goal .portrait, .goal .who", ".shot button"])
+}
+
+fn Screen.expect_ending(self) { @expect_street_with([".verdict h3", ".verdict .primary"]) }
+
+fn Screen.scroll_down(self) {
+  @tab.scroll_by(css(".board"), 0.0, 2000.0)
+  expect @tab.bounding_box(css("h1")).y < 0.0
+}
+
+test "in any wide window, a puzzle opens with the street, the order and Shoot in view" {
+  set_time_limit(180s)
+
+  // These have the longest story, the longest order, and the longest with someone to be spared.
+  address = each("/?puzzle=7", "/?puzzle=12", "/?street=144")
+  var screen = open_in(640, 360, address, has_touch: each(false, true))
+  for (width, height) in wide_windows {
+    screen.resize(width, height)
+    screen.expect_opening()
+  }
+}
+
+test "in any wide window, a win or a loss is in view with the street" {
+  set_time_limit(180s)
+  (address, degrees, power, shots, headline) = each(
+    ("/?puzzle=7", -3.5, 35, 1, "Green with envy!"),
+    ("/?puzzle=12", 68.0, 100, 1, "Out of order"),
+    ("/?puzzle=4", 0.0, 10, 1, "Poor Cleo"),
+    ("/?puzzle=6", 0.0, 20, 1, "Peace on the street"),
+    ("/?street=144", 180.0, 5, 3, "Out of shots"),
+  )
+
+  var screen = open_in(640, 360, address, has_touch: true)
+  for _ in 0..shots { shoot(screen.tab, degrees, power) }
+  expect verdict(screen.tab)[0] == headline
+  for (width, height) in wide_windows {
+    screen.resize(width, height)
+    screen.expect_ending()
+  }
+}
+
+test "a verdict or another puzzle comes into view, wherever the page was scrolled to" {
+  set_time_limit(180s)
+  (width, height) = each((640, 360), (1280, 520))
+  screen = open_in(width, height, "/?puzzle=9")
+  shoot_as_shown(screen.tab)
+  wait(1s)
+  screen.scroll_down()
+  wait(4s)
+  screen.expect_ending()
+  screen.scroll_down()
+  screen.tab.press("enter")
+  expect screen.tab.address() == "/?puzzle=10"
+  screen.expect_opening()
+  screen.scroll_down()
+  screen.tab.back()
+  wait(1s)
+  screen.expect_opening()
+  screen.scroll_down()
+  screen.tab.reload()
+  wait(1s)
+  screen.expect_opening()
+}
+
+test "an upright phone has the story, the order, the street, Shoot and the diagram in one column" {
+  (width, height) = each((320, 568), (390, 844), (768, 1024))
+  tab = open_in(width, height, "/?puzzle=12").tab
+  parts = tab.bounding_boxes(css(".story, .goal, .board, .shot, .story-so-far"))
+  expect parts.size == 5
+  for index in 1..parts.size {
+    expect parts[index - 1].y + parts[index - 1].height <= parts[index].y
+  }
 }
