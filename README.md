@@ -23,6 +23,11 @@ and takes its address.
 In any window from 320 pixels wide, each row of the diagram can be read in full beside its branch.
 Where room is short, the picture narrows and the words keep their size.
 
+In any window that's wider than it is tall, from 640 by 360 up, a puzzle opens with the whole street,
+the order and Shoot in view, and its verdict comes into view beside the street. The street takes up
+more than half of the height. In a small one, it stays put while the column beside it scrolls, and
+in a short one the story goes below the controls. An upright phone has everything in one column.
+
 ## The rules
 
 - Colors change only when two pucks collide. A green puck turns whoever it touches.
@@ -101,7 +106,8 @@ checked as each goal is made.
   the proved rules. After every event in a page test, the attempt has to be at the chosen puzzle, the
   address has to lead there, and the moment on show has to be within the attempt (game.stet).
 - That every row of the diagram can be read, with two to nine people in it, in six windows.
-- That the street fits in windows of many shapes, and comes into view when a key aims.
+- That the street fits in windows of many shapes, and comes into view when a key aims. What's in view
+  as a puzzle opens and ends, in wide windows of 16 shapes, with and without a touch screen.
 
 Nothing checks how it sounds, or how the animations look.
 

@@ -1,5 +1,5 @@
 .game {
-  --board-size: clamp(26rem, min(100dvh - 5.5rem, 100vw - 31rem), 62rem);
+  --board-size: clamp(26rem, min(100dvh - 5.5rem, 100vw - 31rem), max(62rem, 60dvh));
   width: fit-content;
   margin-inline: auto;
   padding: 0 1.25rem 1rem;
@@ -58,7 +58,43 @@ h3 { margin: 0 auto 0 0; font: 700 1.05rem var(--font-heading) }
 @media (max-width: 920px) {
   .game { width: auto; max-width: 40rem; padding-inline: 0.5rem }
   header { height: 3.25rem }
-  h1 { font-size: clamp(1rem, 5.4vw, 1.4rem) }
+  h1 { font-size: clamp(1rem, 5.4vw, 1.4rem); white-space: normal }
   main { grid-template: "brief" "stage" "side" / minmax(0, 1fr); height: auto }
   .panel { padding-inline: 0.6rem }
+}
+
+/* In a small wide window, the street stays put while the column beside it scrolls. The page itself
+   doesn't scroll, since Back or a reload would then open a puzzle part of the way down. */
+@media (orientation: landscape) and (min-width: 640px) and ((max-width: 992px) or (max-height: 691px)) {
+  .game { width: auto; max-width: calc(100dvh + 25rem); padding: 0 }
+  header { height: 3.25rem; padding-inline: 0.5rem }
+  h1 { font-size: 1.4rem }
+
+  main {
+    grid-template:
+      "stage brief" auto
+      "stage side" 1fr / min(100dvh - 4rem, 100% - 18rem, 58%) minmax(0, 1fr);
+    gap: 0.5rem;
+    height: calc(100dvh - 3.25rem);
+    padding: 0 0.5rem 0.5rem;
+    overflow-y: auto;
+    scrollbar-width: thin;
+  }
+
+  .brief { --portrait-size: 2rem }
+  .stage { position: sticky; top: 0 }
+  .stage :global(.board) { box-shadow: none } /* It would be cut off. */
+  .side { gap: 0.5rem }
+  .panel { padding: 0.5rem 0.6rem }
+  .story-so-far { flex-basis: auto; min-height: auto }
+}
+
+/* If it's short too, the story goes below the controls. */
+@media (orientation: landscape) and (min-width: 640px) and (max-height: 504px) {
+  main { grid-template-areas: none; grid-template-rows: repeat(5, auto) 1fr; row-gap: 0 }
+  .brief, .side { display: contents }
+  .stage { grid-area: 1 / 1 / -1 }
+  .brief :global(.goal) { margin-block: 0.5rem }
+  .brief :global(.story) { order: 1; margin-block: 0.5rem }
+  .story-so-far { order: 2 }
 }

@@ -22,6 +22,13 @@ view Page() {
   var is_picking = false
   var is_reading_help = false
 
+  // In a small wide window, the player may have scrolled down to the story or the diagram.
+  task show_new_puzzle_or_verdict {
+    restart on game.choice, game.report
+
+    Window.scroll("play", 0, 0)
+  }
+
   <div class="game" on.keydown={keys.press(event)}>
     <header>
       <h1>"Green " <span>"With"</span> " Envy"</h1>
@@ -44,7 +51,7 @@ view Page() {
       </button>
       <button on.click={@is_picking = true}><Icon name={icons.layout_grid}/>"Puzzles"</button>
     </header>
-    <main>
+    <main id="play">
       <section class="brief"><Brief/></section>
       <div class="stage">
         <Board/>

@@ -1,7 +1,7 @@
 // What's in view, without scrolling, in a window that's wider than it is tall.
 import test_tabs { BrowserTab, css, open_blank_tab, wait }
 
-import ./playing { shoot, shoot_as_shown, verdict }
+import ./playing { aim_of, shoot, shoot_as_shown, verdict }
 
 with test_tabs
 
@@ -16,9 +16,10 @@ fn open_in(width: Int, height: Int, address: Str, has_touch: Bool = false) -> Sc
   Screen { tab, width, height }
 }
 
-// Everything that these match is wholly in the window, and none of it overlaps.
+// Everything that these match is wholly in the window, and none of it overlaps or has scrolled
+// under the header.
 fn Screen.expect_in_view(self, selectors: [Str]) {
-  boxes = selectors.flat_map(selector => @tab.bounding_boxes(css(selector)))
+  boxes = (["header"] + selectors).flat_map(selector => @tab.bounding_boxes(css(selector)))
   for index, box in boxes {
     expect 0.0 <= box.x and box.x + box.width <= F64(@width)
     expect 0.0 <= box.y and box.y + box.height <= F64(@height)
@@ -51,7 +52,7 @@ test "a win on a sideways phone shows the street, the headline and Next puzzle" 
 // The smallest, the squarest and the flattest, and some on each side of where the layout changes.
 const wide_windows: List<(Int, Int)> = [
   (640, 360), (640, 504), (640, 505), (640, 639), (844, 390), (900, 700), (921, 920), (932, 430),
-  (992, 991), (993, 505), (993, 992), (1280, 504), (1920, 360), (3840, 2160),
+  (992, 991), (993, 691), (993, 692), (993, 992), (1280, 504), (1920, 360), (3840, 2160),
 ]
 
 fn Screen.resize(edit self, width: Int, height: Int) {
@@ -62,7 +63,7 @@ fn Screen.resize(edit self, width: Int, height: Int) {
 fn Screen.expect_street_with(self, selectors: [Str]) {
   @expect_in_view([".board"] + selectors)
   expect @tab.bounding_box(css(".board")).height > F64(@height) / 2.0
-  expect not @tab.overflows_horizontally(css("html, .shot"))
+  expect not @tab.overflows_horizontally(css("html, main, .shot"))
 }
 
 fn Screen.expect_opening(self) {
@@ -73,7 +74,8 @@ fn Screen.expect_ending(self) { @expect_street_with([".verdict h3", ".verdict .p
 
 fn Screen.scroll_down(self) {
   @tab.scroll_by(css(".board"), 0.0, 2000.0)
-  expect @tab.bounding_box(css("h1")).y < 0.0
+  @expect_in_view([".board"])
+  expect @tab.bounding_box(css(".caption")).y < 0.0
 }
 
 test "in any wide window, a puzzle opens with the street, the order and Shoot in view" {
@@ -92,7 +94,7 @@ test "in any wide window, a win or a loss is in view with the street" {
   set_time_limit(180s)
   (address, degrees, power, shots, headline) = each(
     ("/?puzzle=7", -3.5, 35, 1, "Green with envy!"),
-    ("/?puzzle=12", 68.0, 100, 1, "Out of order"),
+    ("/?puzzle=12", 12.0, 100, 1, "Out of order"),
     ("/?puzzle=4", 0.0, 10, 1, "Poor Cleo"),
     ("/?puzzle=6", 0.0, 20, 1, "Peace on the street"),
     ("/?street=144", 180.0, 5, 3, "Out of shots"),
@@ -109,7 +111,7 @@ test "in any wide window, a win or a loss is in view with the street" {
 
 test "a verdict or another puzzle comes into view, wherever the page was scrolled to" {
   set_time_limit(180s)
-  (width, height) = each((640, 360), (1280, 520))
+  (width, height) = each((640, 360), (1280, 400))
   screen = open_in(width, height, "/?puzzle=9")
   shoot_as_shown(screen.tab)
   wait(1s)
@@ -130,9 +132,24 @@ test "a verdict or another puzzle comes into view, wherever the page was scrolle
   screen.expect_opening()
 }
 
+test "the same drag plays the same shot, whatever the size of the window" {
+  set_time_limit(120s)
+  (width, height) = each((320, 568), (640, 360), (900, 700), (1280, 800))
+  tab = open_in(width, height, "/").tab
+  tab.set_frame_rate(10)
+  tab.point_at(css(".board"), 0.0, 300.0)
+  tab.pointer_down()
+  tab.point_at(css(".board"), 17.2, 364.3)
+  expect aim_of(tab) == ["-15.0°", "30%"]
+  tab.pointer_up()
+  wait(4s)
+  expect verdict(tab) == ["Green with envy!", "Solved in 1 shot. Par is 1."]
+}
+
 test "an upright phone has the story, the order, the street, Shoot and the diagram in one column" {
   (width, height) = each((320, 568), (390, 844), (768, 1024))
-  tab = open_in(width, height, "/?puzzle=12").tab
+  tab = open_in(width, height, "/?puzzle=12", has_touch: true).tab
+  expect not tab.overflows_horizontally(css("html, .shot"))
   parts = tab.bounding_boxes(css(".story, .goal, .board, .shot, .story-so-far"))
   expect parts.size == 5
   for index in 1..parts.size {

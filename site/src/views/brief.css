@@ -17,7 +17,7 @@ h2 { margin: 0; font: 700 1.6rem/1.2 var(--font-heading) }
 ol, ul { display: flex; min-width: 0; margin: 0; padding: 0; list-style: none }
 ul { padding-inline-start: 1.25rem; border-inline-start: 1px solid var(--border) }
 li { position: relative; display: grid; justify-items: center; margin: 0; font-size: 0.8rem; font-weight: 600 }
-ol li { flex: 0 1 4.25rem; width: 4.25rem; min-width: 2.75rem }
+ol li { flex: 0 1 4.25rem; width: 4.25rem; min-width: calc(var(--portrait-size, 2.5rem) + 0.25rem) }
 
 ol li + li::before {
   content: "›";
@@ -47,7 +47,7 @@ ol li + li::before {
 .done .mark { background: var(--envy-dark); color: white }
 ul .mark { background: var(--alarm); color: white }
 
-@media (max-width: 920px) {
+@media (max-width: 920px), (max-height: 504px) {
   h2 { font-size: 1.3rem }
   .story { font-size: 0.875rem }
 }
