@@ -57,6 +57,7 @@ The brief left these open, so they're this game's own choices:
 - A saved entry that isn't a whole number from 0 to 3 counts as no stars for that puzzle alone, and
   the next win drops it. A puzzle that's listed twice gets the better entry. Saved text that can't be
   read at all counts as no stars, and the next win copies it to the key `green-with-envy.unread`.
+- The game is silent while Sound is off, though notes that were already struck ring out.
 - A number always means the same puzzle, so addresses and saved stars stay good. The streets are
   found by playing them, so a change to the physics or the rules can break this.
 
@@ -89,8 +90,9 @@ These hold for every input, and say nothing of a call that panics. The claims ar
   is one. That the page records the right result is only tested.
 
 The compiler also checks that only a shot saves stars, and that nothing else writes to the browser's
-storage but the sound switch (app.stet). A goal can't both ask for someone and spare them, which is
-checked as each goal is made.
+storage but the sound switch (app.stet). It checks that every sound goes through the one function
+that looks at that switch (app.stet, package.stet). A goal can't both ask for someone and spare them,
+which is checked as each goal is made.
 
 ## What's only tested
 
@@ -108,8 +110,9 @@ checked as each goal is made.
 - That every row of the diagram can be read, with two to nine people in it, in six windows.
 - That the street fits in windows of many shapes, and comes into view when a key aims. What's in view
   as a puzzle opens and ends, in wide windows of 16 shapes, with and without a touch screen.
+- That no note is played while Sound is off, and which notes a win plays while it's on.
 
-Nothing checks how it sounds, or how the animations look.
+Nothing checks how the notes sound, or how the animations look.
 
 ## The code
 

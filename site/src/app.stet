@@ -5,6 +5,7 @@ import ./game
 import ./keys
 import ./library
 import ./sound
+import ./speaker { Oscillators, Speaker }
 import ./views/board { Board }
 import ./views/brief { Brief }
 import ./views/controls { Controls }
@@ -17,6 +18,11 @@ import ./views/verdict { Verdict }
 // Only a shot saves stars, and nothing else on the page can overwrite them.
 claim never uses library.save_stars except [game.shoot]
 claim never uses Storage.set except [library.save_stars, sound.toggle]
+
+// Every sound is a note, and so has to get past the sound switch.
+claim never uses Speaker.play except [sound.note]
+
+with Speaker = Oscillators {}
 
 view Page() {
   var is_picking = false

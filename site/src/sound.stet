@@ -1,14 +1,11 @@
-// The game's sounds, which are all short notes from an oscillator.
-import browser
+// The game's sounds, which are all short notes.
 import storage
 
 import ./rules/attempt { Attempt }
+import ./speaker { Speaker }
 
 live muted = storage.slot("green-with-envy-muted", false)
 pub live is_on = not @muted.value
-
-// A browser allows sound only after a click or a key press, so this is made for the first note.
-var audio: AudioContext? = none
 
 // Each turning is a step higher up this scale than the last.
 const scale: List<F64> = [392.0, 440.0, 523.3, 587.3, 659.3, 784.0, 880.0, 1046.5]
@@ -43,15 +40,5 @@ pub fn play_between(attempt: Attempt, from: Int, to: Int) {
 
 fn note(frequency: F64, seconds: F64, loudness: F64, delay: F64 = 0.0) {
   if not @is_on { return }
-  if @audio is none and window.supports("AudioContext") { @audio = AudioContext() }
-  context = @audio else return
-  start = context.current_time + delay
-  tone = OscillatorNode(context, frequency: frequency, type: :triangle)
-  volume = GainNode(context)
-  volume.gain.set_value_at_time(loudness, start)
-  volume.gain.exponential_ramp_to_value_at_time(0.001, start + seconds)
-  tone.connect(volume)
-  volume.connect(context.destination)
-  tone.start(start)
-  tone.stop(start + seconds)
+  Speaker.play(frequency, seconds, loudness, delay)
 }
