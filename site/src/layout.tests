@@ -52,7 +52,8 @@ test "a win on a sideways phone shows the street, the headline and Next puzzle" 
 // The smallest, the squarest and the flattest, and some on each side of where the layout changes.
 const wide_windows: List<(Int, Int)> = [
   (640, 360), (640, 504), (640, 505), (640, 639), (844, 390), (900, 700), (921, 920), (932, 430),
-  (992, 991), (993, 691), (993, 692), (993, 992), (1280, 504), (1920, 360), (3840, 2160),
+  (992, 991), (993, 505), (993, 691), (993, 692), (993, 992), (1280, 504), (1920, 360),
+  (3840, 2160),
 ]
 
 fn Screen.resize(edit self, width: Int, height: Int) {
