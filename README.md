@@ -23,10 +23,11 @@ and takes its address.
 In any window from 320 pixels wide, each row of the diagram can be read in full beside its branch.
 Where room is short, the picture narrows and the words keep their size.
 
-In any window that's wider than it is tall, from 640 by 360 up, a puzzle opens with the whole street,
-the order and Shoot in view, and its verdict comes into view beside the street. The street takes up
-more than half of the height. In a small one, it stays put while the column beside it scrolls, and
-in a short one the story goes below the controls. An upright phone has everything in one column.
+In any window that's wider than it is tall, from 640 by 360 up, a puzzle opens with the whole
+street, the order and Shoot in view, and its verdict comes into view beside the street. The street
+takes up more than half of the height. In a small one, it stays put while the column beside it
+scrolls, and in a short one the story goes below the controls. An upright phone has everything in
+one column.
 
 ## The rules
 
@@ -49,14 +50,15 @@ The brief left these open, so they're this game's own choices:
   be spared mustn't turn. The others are free. A win doesn't need its people to stay green, since a
   cure doesn't undo a place that's been filled.
 - A shot is judged once its pucks have stopped, so a late bump can spoil it. A win is saved only
-  then, so reloading or changing puzzle sooner loses it. A reload also forgets an unfinished attempt.
+  then, so reloading or changing puzzle sooner loses it. A reload also forgets an unfinished
+  attempt.
 - You get par plus two shots. A win within par is three stars, and each extra shot costs one. Stars
   count shots and nothing else, so hints and taking back are free.
 - If a shot reaches 2,000 impacts, the pucks stop where they are, and any bump that was still to
   come doesn't happen.
 - A saved entry that isn't a whole number from 0 to 3 counts as no stars for that puzzle alone, and
-  the next win drops it. A puzzle that's listed twice gets the better entry. Saved text that can't be
-  read at all counts as no stars, and the next win copies it to the key `green-with-envy.unread`.
+  the next win drops it. A puzzle that's listed twice gets the better entry. Saved text that can't
+  be read at all counts as no stars, and the next win copies it to the key `green-with-envy.unread`.
 - The game is silent while Sound is off, though notes that were already struck ring out.
 - A number always means the same puzzle, so addresses and saved stars stay good. The streets are
   found by playing them, so a change to the physics or the rules can break this.
@@ -87,12 +89,12 @@ These hold for every input, and say nothing of a call that panics. The claims ar
 - **Stars** (attempt.stet, progress.stet). A win gets three stars within par, two at par plus one,
   and one at par plus two. Anything else gets none. Recording a result keeps the better score for
   that puzzle, and changes no other's. The search for the first unsolved puzzle finds it, if there
-  is one. That the page records the right result is only tested.
+  is one. Reading saved stars is only tested, and so is that the page records the right result.
 
 The compiler also checks that only a shot saves stars, and that nothing else writes to the browser's
 storage but the sound switch (app.stet). It checks that every sound goes through the one function
-that looks at that switch (app.stet, package.stet). A goal can't both ask for someone and spare them,
-which is checked as each goal is made.
+that looks at that switch (app.stet, package.stet). A goal can't both ask for someone and spare
+them, which is checked as each goal is made.
 
 ## What's only tested
 
@@ -104,12 +106,13 @@ which is checked as each goal is made.
 - That stars are saved in the same form as before, and only when a winning shot ends. That each
   puzzle keeps its stars among generated entries, sound and damaged.
 - All that the page shows and does: colors, the diagram's lines and words, verdicts, dragging, keys,
-  replay and interrupted shots. On each of the twelve puzzles, a run of random moves is compared with
-  the proved rules. After every event in a page test, the attempt has to be at the chosen puzzle, the
-  address has to lead there, and the moment on show has to be within the attempt (game.stet).
+  replay and interrupted shots. On each of the twelve puzzles, a run of random moves is compared
+  with the proved rules. After every event in a page test, the attempt has to be at the chosen
+  puzzle, the address has to lead there, and the moment on show has to be within the attempt
+  (game.stet).
 - That every row of the diagram can be read, with two to nine people in it, in six windows.
-- That the street fits in windows of many shapes, and comes into view when a key aims. What's in view
-  as a puzzle opens and ends, in wide windows of 16 shapes, with and without a touch screen.
+- That the street fits in windows of many shapes, and comes into view when a key aims. What's in
+  view as a puzzle opens and ends, in wide windows of 16 shapes.
 - That no note is played while Sound is off, and which notes a win plays while it's on.
 
 Nothing checks how the notes sound, or how the animations look.
