@@ -63,6 +63,38 @@ The brief left these open, so they're this game's own choices:
 - A number always means the same puzzle, so addresses and saved stars stay good. The streets are
   found by playing them, so a change to the physics or the rules can break this.
 
+## Making a puzzle
+
+"Make a puzzle", in the picker, opens a workshop with Gus alone on the street.
+
+- A place is two whole numbers, across and down from the middle of a circle of radius 300. Gus
+  starts at (0, 300). The other eight can each stand once, at most 270 from the middle and at least
+  56 from every other puck.
+- The order and those to be spared have eight entries at most between them. Anyone on the street but
+  Grandma can be listed. The order may repeat people, and nobody is in both. Removing someone takes
+  them out of the goal.
+- A title has up to 40 characters, and is "My street" if it's blank. A story has up to 200. Both are
+  plain text.
+- An edit that breaks a rule is refused with the reason, and changes nothing.
+- Once the order has someone in it, "Try it" gives four shots, with no hint and no stars. A win sets
+  the par and gives the link, and only a shorter win replaces it. Changing a place or the goal
+  withdraws both. Changing the words keeps the par, and updates the link.
+- A puzzle is saved in the browser from its first edit, with its win, and is listed under "My
+  puzzles". Deleting one asks first. One that's damaged in storage costs no other.
+- A link holds the whole puzzle, so nothing that its maker does later affects it. It plays like any
+  other, with the maker's shots behind the light bulb, and leads on to the first unsolved puzzle.
+  Opening one adds nothing to "My puzzles".
+- A shared puzzle's stars belong to its places, goal and par. They don't count toward the 36, or
+  toward any other puzzle.
+- A link is damaged if it's cut short, breaks the building rules, or doesn't hold one to four shots
+  of which the last wins. The page says so, offers the first unsolved puzzle, and saves nothing.
+
+These must always hold:
+
+- Every link that the workshop gives opens exactly the puzzle that was built.
+- Every shared puzzle that opens can be won at its par, by following the light bulb.
+- The numbered puzzles, their addresses and their stars stay as they are.
+
 ## What's proved
 
 These hold for every input, and say nothing of a call that panics. The claims are in site/src/rules.
