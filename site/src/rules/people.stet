@@ -1,4 +1,5 @@
 // The people who live in the cul-de-sac.
+import json { Json }
 
 // How someone takes a bump from a green neighbor.
 pub type Temper = impressionable | stubborn | contented
@@ -15,6 +16,9 @@ pub table Person | house: Int | title: Str | temper: Temper {
   hank           | 8          | "Hank"     | :stubborn
   iris           | 9          | "Iris"     | :stubborn
 }
+
+// Links and saved puzzles have these names in them, so they can't change.
+pub Person is Json
 
 claim every one: Person {
   every other: Person { one == other or one.house != other.house }
