@@ -43,6 +43,16 @@ test "a change is on show from the tick after its collision" {
   expect attempt.changes_before(456_251).map(change => change.who) == [:ada]
 }
 
+test "a trial has four shots, and a win earns no stars" {
+  trial = Puzzle { ..in_line, solution: [] }
+  wasted: List<Aim> = [Aim(0.0, 5), Aim(180.0, 5), Aim(180.0, 5)]
+  expect played(trial, wasted).outcome() == :open
+  expect played(trial, wasted + [Aim(0.0, 5)]).outcome() == :out_of_shots
+  for won in [played(trial, [Aim(0.0, 20)]), played(trial, wasted + [Aim(0.0, 30)])] {
+    expect won.outcome() == :solved and won.stars() == 0
+  }
+}
+
 test "a win with the last spare shot gets one star" {
   attempt = played(in_line, [Aim(0.0, 5), Aim(180.0, 5), Aim(0.0, 20)])
   expect attempt.outcome() == :solved and attempt.stars() == 1
