@@ -34,6 +34,8 @@ pub type Refusal =
   | in_order(Person)
   | spared(Person)
   | goal_full
+  | title_too_long
+  | story_too_long
 
 pub fn read_place(across: Str, down: Str) -> Place {
   x = across.trim().to_int() else fail Refusal.not_whole

@@ -1,4 +1,4 @@
-import ./layouts { built, put, the_line }
+import ./building { built, put, the_line }
 import ./puzzle { gus_at_the_mouth }
 
 test "a new layout has Gus alone, where he always starts" {
@@ -31,7 +31,7 @@ expect read_place(each("0.5", "", "1e2", "ten"), "0") fails Refusal.not_whole
 expect read_place("0", "65536") fails Refusal.too_far
 
 test "Grandma and those who aren't there can't be listed, and nobody is in both lists" {
-  var layout = the_line()
+  var layout = the_line().layout
   layout.apply(put(:grandma, -150, 0))
   expect layout.apply(
     each(Edit.add_to_order(:grandma), :spare(:grandma))
@@ -43,7 +43,7 @@ test "Grandma and those who aren't there can't be listed, and nobody is in both 
 }
 
 test "the order may repeat people, and a ninth entry is refused" {
-  var layout = the_line()
+  var layout = the_line().layout
   for _ in 0..5 { layout.apply(:add_to_order(:ada)) }
   expect layout.apply(each(Edit.add_to_order(:ben), :spare(:gus))) fails Refusal.goal_full
   layout.apply(:stop_sparing(:cleo))
@@ -52,7 +52,7 @@ test "the order may repeat people, and a ninth entry is refused" {
 }
 
 test "an entry can be moved along the order, or dropped" {
-  var layout = the_line()
+  var layout = the_line().layout
   layout.apply(:add_to_order(:gus))
   layout.apply(:reorder(from: 0, to: 2))
   expect layout.order == [:ben, :gus, :ada]
@@ -61,7 +61,7 @@ test "an entry can be moved along the order, or dropped" {
 }
 
 test "removing someone takes them out of the goal" {
-  var layout = the_line()
+  var layout = the_line().layout
   for change in [Edit.add_to_order(:ada), :remove(:ada), :remove(:cleo)] { layout.apply(change) }
   expect layout == built([put(:ben, 0, -100), :add_to_order(:ben)])
 }
