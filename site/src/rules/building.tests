@@ -1,4 +1,6 @@
 // Puzzles that the tests share.
+import codec
+
 import ./aim { Aim }
 import ./draft { Draft }
 import ./layout { Edit, Layout, Place }
@@ -28,4 +30,16 @@ pub const one_shot: List<Aim> = [Aim(0.0, 30)]
 pub fn won(take draft: Draft, aims: [Aim]) -> Draft {
   draft.record_win(aims)
   draft
+}
+
+// What the link to the line holds, once it's been won in two shots.
+pub const line_as_sent: Text = `{"title":"","story":"","layout":{"places":[`
+  + `["ada",{"x":0,"y":100}],["ben",{"x":0,"y":-100}],["cleo",{"x":150,"y":0}]],`
+  + `"order":["ada","ben"],"spared":["cleo"]},`
+  + `"shots":[{"half_degrees":0,"power":10},{"half_degrees":0,"power":15}]}`
+
+// That link's code, with one part written over by hand.
+pub fn forged(part: Str, replacement: Str) -> Text {
+  if not line_as_sent.contains(part) { panic("the link has no such part") }
+  codec.base64_url(line_as_sent.replace(part, replacement))
 }
