@@ -2,6 +2,7 @@
 import json { Json }
 
 import ./campaign
+import ./challenge { Challenge }
 import ./puzzle { Puzzle }
 import ./streets { StreetNumber }
 
@@ -46,6 +47,8 @@ fn Choice.key(self) -> Text {
   }
 }
 
+fn key_of(challenge: Challenge) -> Text { "shared {json.encode(challenge)}" }
+
 pub type StarCount = Int where 0 <= it <= 3
 
 pub type Progress { best: Map<Text, StarCount> }
@@ -85,8 +88,29 @@ pub fn Progress.record(edit self, choice: Choice, stars: StarCount) {
 
   // Winning one puzzle earns nothing for any other.
   claim every other: Choice { other == choice or @stars(other) == old @stars(other) }
+  claim every shared: Challenge { @shared_stars(shared) == old @shared_stars(shared) }
 
   if stars > @stars(choice) { @best[choice.key()] = stars }
+}
+
+pub fn Progress.shared_stars(self, shared: Challenge) -> StarCount {
+  @best.get(key_of(shared)) else 0
+}
+
+pub fn Progress.record_shared(edit self, shared: Challenge, stars: StarCount) {
+  claim @shared_stars(shared) == max(old @shared_stars(shared), stars)
+
+  // A shared puzzle neither earns nor costs stars for any other, numbered or shared.
+  claim every choice: Choice { @stars(choice) == old @stars(choice) }
+
+  // Keys can be read back, which is why no two shared puzzles have the same one.
+  claim every other: Challenge {
+    other == shared
+      or (json.try_decode<Challenge>(json.encode(other)) == other
+        and @shared_stars(other) == old @shared_stars(other))
+  }
+
+  if stars > @shared_stars(shared) { @best[key_of(shared)] = stars }
 }
 
 pub fn Progress.first_unsolved(self) -> Choice {

@@ -1,3 +1,7 @@
+import ./aim { Aim }
+import ./building { drafted, one_shot, put, the_line, two_shots, won }
+import ./challenge { challenge_of }
+
 test "stars are saved as they always have been" {
   saved = `{"best":{"level 1":3,"street 1":1,"street 42":2}}`
   var progress = Progress()
@@ -6,6 +10,33 @@ test "stars are saved as they always have been" {
   progress.record(:street(42), 2)
   expect json.encode(progress) == saved
   expect json.decode<Progress>(saved) == progress
+}
+
+test "a shared puzzle's stars are saved as they always have been" {
+  var progress = Progress()
+  progress.record_shared(challenge_of(won(the_line(), two_shots)), 2)
+  key = `shared {"places":[null,{"x":0,"y":100},{"x":0,"y":-100},{"x":150,"y":0},`
+    + `null,null,null,null,null],"order":["ada","ben"],`
+    + `"is_spared":[false,false,false,true,false,false,false,false,false],"par":2}`
+  expect json.encode(progress) == `{"best":{` + json.quote(key) + `:2}}`
+}
+
+test "a shared puzzle's stars belong to its places, goal and par, however it was built" {
+  var progress = Progress()
+  progress.record_shared(challenge_of(won(the_line(), one_shot)), 2)
+  progress.record_shared(challenge_of(won(the_line(), one_shot)), 1)
+  var twin = drafted([
+    put(:cleo, 150, 0), :spare(:cleo), put(:ben, 0, -100), put(:ada, 0, 100), :add_to_order(:ada),
+    :add_to_order(:ben),
+  ])
+
+  twin.set_title("Another name")
+  expect progress.shared_stars(challenge_of(won(twin, [Aim(0.0, 31)]))) == 2
+  expect progress.shared_stars(challenge_of(won(twin, two_shots))) == 0
+  twin.apply(each(put(:cleo, 151, 0), :stop_sparing(:cleo), :drop_from_order(1)))
+  expect won(twin, one_shot).par() == 1
+  expect progress.shared_stars(challenge_of(won(twin, one_shot))) == 0
+  expect progress.first_unsolved() == :level(1)
 }
 
 // What might be saved for a puzzle.
