@@ -9,6 +9,7 @@ import ./speaker { Oscillators, Speaker }
 import ./views/board { Board }
 import ./views/brief { Brief }
 import ./views/controls { Controls }
+import ./views/damaged { Damaged }
 import ./views/grapevine { Grapevine }
 import ./views/help { Help }
 import ./views/picker { Picker }
@@ -30,7 +31,7 @@ view Page() {
 
   // In a small wide window, the player may have scrolled down to the story or the diagram.
   task show_new_puzzle_or_verdict {
-    restart on game.choice, game.report
+    restart on game.visit, game.report
 
     Window.scroll("play", 0, 0)
   }
@@ -57,26 +58,36 @@ view Page() {
       </button>
       <button on.click={@is_picking = true}><Icon name={icons.layout_grid}/>"Puzzles"</button>
     </header>
-    <main id="play">
-      <section class="brief"><Brief/></section>
-      <div class="stage">
-        <Board/>
-        if library.is_newcomer and game.attempt.shots.is_empty() {
-          <p class="prompt">"Drag back from Gus, and let go"</p>
-        }
-      </div>
-      <div class="side">
-        <section class="panel shot" aria-label="Your shot">
-          if game.report is some(report) { <Verdict report={report}/> } else { <Controls/> }
-        </section>
-        <section class="panel story-so-far">
-          <div class="story-heading"><h3>"Who passed it to whom"</h3><Replay/></div>
-          <Grapevine/>
-        </section>
-      </div>
-    </main>
+    match game.visit {
+      :damaged_link => <Damaged
+        headline="This link is damaged"
+        detail="It may have been cut short on its way to you. Ask for it to be sent again."
+      />
+      else => <Play/>
+    }
     if @is_picking { <Picker on.close={@is_picking = false}/> }
     if @is_reading_help { <Help on.close={@is_reading_help = false}/> }
     <tooltips.Tooltips/>
   </div>
+}
+
+view Play() {
+  <main id="play">
+    <section class="brief"><Brief/></section>
+    <div class="stage">
+      <Board/>
+      if library.is_newcomer and game.attempt.shots.is_empty() {
+        <p class="prompt">"Drag back from Gus, and let go"</p>
+      }
+    </div>
+    <div class="side">
+      <section class="panel shot" aria-label="Your shot">
+        if game.report is some(report) { <Verdict report={report}/> } else { <Controls/> }
+      </section>
+      <section class="panel story-so-far">
+        <div class="story-heading"><h3>"Who passed it to whom"</h3><Replay/></div>
+        <Grapevine/>
+      </section>
+    </div>
+  </main>
 }

@@ -6,25 +6,25 @@ import ./rules/aim { Aim }
 import ./rules/attempt { Attempt }
 import ./rules/pace
 import ./rules/physics { ticks_per_slide }
-import ./rules/progress { Choice }
+import ./rules/visit { Visit }
 import ./rules/wording
 import ./sound
 
 const first_aim = Aim(0.0, 40)
 
-pub var choice = library.choice_in_address()
-pub var attempt = Attempt(@choice.puzzle())
+pub var visit = library.visit_in_address()
+pub var attempt = Attempt(@visit.puzzle())
 pub var aim = first_aim
 
 // The moment of the attempt that's on show.
 pub var now = 0
 
 // The attempt is at the puzzle that its stars will go to, and the moment on show is within it.
-tested claim @attempt.puzzle == @choice.puzzle()
+tested claim @attempt.puzzle == @visit.puzzle()
 tested claim 0 <= @now <= @attempt.end_time()
 
 // The address leads to the puzzle on show, so that a reload or Back comes to the same one.
-tested claim library.choice_in_address() == @choice
+tested claim library.visit_in_address() == @visit
 
 pub live pucks = @attempt.pucks_at(@now)
 pub live changes = @attempt.changes_before(@now)
@@ -43,15 +43,17 @@ pub live is_up_to_date = @now == @attempt.end_time()
 task follow_address {
   restart on router.url
 
-  open(library.choice_in_address())
+  open(library.visit_in_address())
 
   // The first unsolved puzzle changes with each win, so the address is made to name this one.
-  if library.named_in_address() is none { router.replace(library.address_of(@choice)) }
+  if @visit is :numbered(choice) and library.named_in_address() is none {
+    router.replace(library.address_of(choice))
+  }
 }
 
-fn open(chosen: Choice) {
-  if chosen == @choice { return }
-  @choice = chosen
+fn open(chosen: Visit) {
+  if chosen == @visit { return }
+  @visit = chosen
   @aim = first_aim
   switch_to(Attempt(chosen.puzzle()))
 }
@@ -73,7 +75,7 @@ pub action shoot() {
   sound.strike()
   await finish_shot()
   if @attempt.outcome() == :solved {
-    library.save_stars(@choice, @attempt.stars())
+    library.save_stars(@visit, @attempt.stars())
     sound.fanfare()
   }
 }

@@ -9,6 +9,7 @@ import ./rules/envy { Change, mood_after }
 import ./rules/puzzle { Puzzle }
 import ./views/face { mood_name }
 import ./views/scenery { point }
+import ./rules/progress
 
 with test_tabs
 

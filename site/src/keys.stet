@@ -23,6 +23,8 @@ pub const commands: List<Command<Key>> = [
 var listener = shortcuts.Listener()
 
 pub fn press(event: KeyEvent) {
+  if not game.visit.is_played() { return }
+
   // A held Space counts once, or it would go on to press the button that the verdict focuses.
   if event.key == " " and event.repeat {
     event.prevent_default()

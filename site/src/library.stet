@@ -2,16 +2,34 @@
 import router
 import storage
 
+import ./rules/challenge { challenge_of }
+import ./rules/link
 import ./rules/progress { Choice, LevelNumber, Progress, StarCount }
 import ./rules/streets { StreetNumber }
+import ./rules/visit { Visit }
 
 live saved = storage.slot("green-with-envy", Progress(), from_text: progress.from_saved)
 pub live is_newcomer = @saved.value == Progress()
+pub live first_unsolved = @saved.value.first_unsolved()
 
-pub fn best_stars(choice: Choice) -> Int { @saved.value.stars(choice) }
+pub fn best_stars(visit: Visit) -> Int {
+  match visit {
+    :numbered(choice) => @saved.value.stars(choice)
+    :shared(draft) => @saved.value.shared_stars(challenge_of(draft))
+    else => 0
+  }
+}
 
-pub fn save_stars(choice: Choice, stars: StarCount) {
-  @saved.change(it => it.record(choice, stars))
+pub fn save_stars(visit: Visit, stars: StarCount) {
+  match visit {
+    :numbered(choice) => @saved.change(it => it.record(choice, stars))
+    :shared(draft) => @saved.change(it => it.record_shared(challenge_of(draft), stars))
+    else => {}
+  }
+}
+
+pub fn next_after(visit: Visit) -> Choice {
+  if visit is :numbered(choice) { choice.next() } else { @first_unsolved }
 }
 
 pub fn address_of(choice: Choice) -> Href {
@@ -22,9 +40,15 @@ pub fn address_of(choice: Choice) -> Href {
 }
 
 // An address that names no puzzle gets the first that's unsolved.
-pub fn choice_in_address() -> Choice { named_in_address() else @saved.value.first_unsolved() }
+pub fn visit_in_address() -> Visit { named_in_address() else :numbered(@first_unsolved) }
 
-pub fn named_in_address() -> Choice? {
+pub fn named_in_address() -> Visit? {
+  if numbered_in_address() is some(choice) { return :numbered(choice) }
+  code = try router.query("shared")
+  if link.open(code) is some(draft) { :shared(draft) } else { :damaged_link }
+}
+
+fn numbered_in_address() -> Choice? {
   if LevelNumber.of(number_in_address("puzzle") else 0) is some(number) { return :level(number) }
   if StreetNumber.of(number_in_address("street") else 0) is some(number) { return :street(number) }
   none

@@ -10,12 +10,13 @@ import ./verdict { Stars }
 
 pub view Brief() {
   live puzzle = game.attempt.puzzle
-  live best = library.best_stars(game.choice)
+  live best = library.best_stars(game.visit)
 
   <p class="caption">
-    match game.choice {
-      :level(number) => "Puzzle {number} of {level_count}"
-      :street(number) => "Street {number}"
+    match game.visit {
+      :numbered(:level(number)) => "Puzzle {number} of {level_count}"
+      :numbered(:street(number)) => "Street {number}"
+      else => "Shared puzzle"
     }
     " · Par {@puzzle.par()}"
     if @best > 0 { <Stars count={@best}/> }

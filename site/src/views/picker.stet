@@ -14,7 +14,8 @@ import ./scenery { point, road }
 import ./verdict { Stars }
 
 pub view Picker(on.close) {
-  live total = List.filled_by(level_count, index => library.best_stars(:level(index + 1))).sum()
+  live total =
+    List.filled_by(level_count, index => library.best_stars(:numbered(:level(index + 1)))).sum()
 
   fn visit_any_street() {
     router.push(library.address_of(:street(1 + Random.below(street_count))))
@@ -35,12 +36,12 @@ pub view Picker(on.close) {
         <li>
           <a
             href={library.address_of(choice)}
-            aria-current={if choice == game.choice { "page" } else { none }}
+            aria-current={if game.visit == :numbered(choice) { "page" } else { none }}
             on.click={on.close()}
           >
             <Plan puzzle={puzzle}/>
             <b>"{index + 1}. {puzzle.title}"</b>
-            <Stars count={library.best_stars(choice)}/>
+            <Stars count={library.best_stars(:numbered(choice))}/>
           </a>
         </li>
       }

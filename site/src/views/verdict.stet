@@ -21,7 +21,7 @@ pub view Verdict(report: Report) {
           class="primary"
           autofocus
           aria-describedby="verdict-detail"
-          on.click={router.push(library.address_of(game.choice.next()))}
+          on.click={router.push(library.address_of(library.next_after(game.visit)))}
         >
           "Next puzzle"<Icon name={icons.arrow_right}/>
         </button>

@@ -1,0 +1,17 @@
+// What an address leads to.
+import ./draft { Draft }
+import ./progress { Choice }
+import ./puzzle { Puzzle }
+
+pub type Visit = numbered(Choice) | shared(Draft) | damaged_link
+
+pub fn Visit.is_played(self) -> Bool { self is :numbered(_) | :shared(_) }
+
+// Where there's nothing to play, this is an empty street, whose attempt is over before it starts.
+pub fn Visit.puzzle(self) -> Puzzle {
+  match self {
+    :numbered(choice) => choice.puzzle()
+    :shared(draft) => draft.puzzle()
+    :damaged_link => Draft().puzzle()
+  }
+}

@@ -1,0 +1,13 @@
+.damaged {
+  --portrait-size: 5rem;
+  display: grid;
+  justify-items: center;
+  gap: 0.75rem;
+  width: calc(var(--board-size) + 28.5rem);
+  max-width: 100%;
+  padding-top: 10dvh;
+  text-align: center;
+}
+
+h2 { margin: 0; font: 700 1.6rem/1.2 var(--font-heading) }
+p { margin: 0; color: var(--muted-foreground) }
