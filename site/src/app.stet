@@ -4,9 +4,10 @@ import widgets/tooltips
 import ./game
 import ./keys
 import ./library
+import ./shelf
 import ./sound
 import ./speaker { Oscillators, Speaker }
-import ./views/board { Board }
+import ./views/board { Board, DraftBoard }
 import ./views/brief { Brief }
 import ./views/controls { Controls }
 import ./views/damaged { Damaged }
@@ -14,11 +15,13 @@ import ./views/grapevine { Grapevine }
 import ./views/help { Help }
 import ./views/picker { Picker }
 import ./views/replay { Replay }
+import ./views/tools { Heading, Tools }
 import ./views/verdict { Verdict }
 
-// Only a shot saves stars, and nothing else on the page can overwrite them.
+// Only a shot saves stars, and nothing else on the page can overwrite them. The player's own
+// puzzles are kept as files, which are apart from the stars.
 claim never uses library.save_stars except [game.shoot]
-claim never uses Storage.set except [library.save_stars, sound.toggle]
+claim never uses Storage.set except [library.save_stars, sound.toggle, Storage.set_file]
 
 // Every sound is a note, and so has to get past the sound switch.
 claim never uses Speaker.play except [sound.note]
@@ -63,6 +66,7 @@ view Page() {
         headline="This link is damaged"
         detail="It may have been cut short on its way to you. Ask for it to be sent again."
       />
+      :workshop(_) => <Workshop/>
       else => <Play/>
     }
     if @is_picking { <Picker on.close={@is_picking = false}/> }
@@ -89,5 +93,16 @@ view Play() {
         <Grapevine/>
       </section>
     </div>
+  </main>
+}
+
+view Workshop() {
+  <main id="play">
+    // An edit that came before the saved puzzle was read would replace it.
+    if not shelf.is_loading {
+      <section class="brief"><Heading/></section>
+      <div class="stage"><DraftBoard/></div>
+      <div class="side"><Tools/></div>
+    }
   </main>
 }

@@ -39,11 +39,14 @@ pub fn address_of(choice: Choice) -> Href {
   }
 }
 
+pub fn workshop_address(id: Str) -> Href { "?workshop={id}" }
+
 // An address that names no puzzle gets the first that's unsolved.
 pub fn visit_in_address() -> Visit { named_in_address() else :numbered(@first_unsolved) }
 
 pub fn named_in_address() -> Visit? {
   if numbered_in_address() is some(choice) { return :numbered(choice) }
+  if router.query("workshop") is some(id) { return :workshop(id) }
   code = try router.query("shared")
   if link.open(code) is some(draft) { :shared(draft) } else { :damaged_link }
 }

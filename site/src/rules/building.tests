@@ -10,7 +10,10 @@ pub fn put(person: Person, x: i16, y: i16) -> Edit { :put(person, Place { x, y }
 
 pub fn drafted(edits: [Edit]) -> Draft {
   var draft = Draft()
-  for change in edits { draft.apply(change) catch e { panic("an edit was refused: {e}") } }
+  for change in edits {
+    draft.apply(change) catch e { panic("an edit was refused: {e}") }
+  }
+
   draft
 }
 

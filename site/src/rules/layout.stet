@@ -7,8 +7,8 @@ import ./physics { Puck }
 import ./puzzle { stand }
 import ./vector { Vector }
 
-const reach = 270
-const least_gap = 56
+pub const reach = 270
+pub const least_gap = 56
 pub const most_entries = 8
 
 // Across and down from the middle of the circle.

@@ -3,7 +3,7 @@ import ./draft { Draft }
 import ./progress { Choice }
 import ./puzzle { Puzzle }
 
-pub type Visit = numbered(Choice) | shared(Draft) | damaged_link
+pub type Visit = numbered(Choice) | shared(Draft) | damaged_link | workshop(id: Text)
 
 pub fn Visit.is_played(self) -> Bool { self is :numbered(_) | :shared(_) }
 
@@ -12,6 +12,6 @@ pub fn Visit.puzzle(self) -> Puzzle {
   match self {
     :numbered(choice) => choice.puzzle()
     :shared(draft) => draft.puzzle()
-    :damaged_link => Draft().puzzle()
+    :damaged_link | :workshop(_) => Draft().puzzle()
   }
 }

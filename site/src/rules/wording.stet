@@ -1,7 +1,9 @@
-// The sentences in which the page reports on an attempt.
+// The sentences in which the page reports on an attempt, or on an edit.
 import ./attempt { Attempt }
+import ./draft { longest_story, longest_title }
 import ./envy { Change }
 import ./judge { Goal }
+import ./layout { Refusal, least_gap, most_entries, reach }
 
 pub data Report { headline: Text, detail: Text }
 
@@ -55,5 +57,22 @@ pub fn describe(change: Change) -> Report {
     :green => Report { headline: "{who} turned green", detail: "caught it from {by}" }
     :tempted(_) => Report { headline: "{who} was tempted", detail: "by {by}" }
     :content => Report { headline: "{who} was cured", detail: "by {by}" }
+  }
+}
+
+pub fn reason_for(refusal: Refusal) -> Text {
+  match refusal {
+    :not_whole => "A place is two whole numbers, such as 0 and -100."
+    :too_far => "That’s too far out. Neighbors stand at most {reach} from the middle."
+    :too_close(other) =>
+      "That’s too close to {other.title}. Pucks stand at least {least_gap} apart."
+    :gus_stays => "Gus always starts at the mouth of the street."
+    :absent(person) => "{person.title} isn’t on the street."
+    :grandma_listed => "Grandma never turns green, so she can’t be listed."
+    :in_order(person) => "{person.title} is in the order, and so can’t be spared."
+    :spared(person) => "{person.title} is to be spared, and so can’t be in the order."
+    :goal_full => "The order and those to be spared have {most_entries} entries at most."
+    :title_too_long => "A title has {longest_title} characters at most."
+    :story_too_long => "A story has {longest_story} characters at most."
   }
 }

@@ -1,9 +1,11 @@
 // The picture of the street, with everyone on it.
 import ../game
 import ../rules/envy { Mood, mood_after }
+import ../rules/judge { Goal, Ruling }
 import ../rules/people { Person }
 import ../rules/physics { Puck }
 import ../rules/tracks { Track, tracks_before }
+import ../workshop
 import ./aiming { Arrows, Route }
 import ./face { Face, mood_name }
 import ./remarks { Remarks }
@@ -32,8 +34,29 @@ pub view Board() {
       <Piece puck={puck} mood={mood_after(game.changes, puck.person)}/>
     }
     if @is_aiming { <Arrows/> }
-    for puck in game.pucks { <NameTag puck={puck}/> }
+    for puck in game.pucks {
+      <NameTag puck={puck} goal={game.attempt.puzzle.goal} ruling={game.ruling}/>
+    }
     <Remarks/>
+  </svg>
+}
+
+// The street that's being built in the workshop.
+pub view DraftBoard() {
+  live pucks = workshop.draft.layout.pucks()
+  live goal = workshop.draft.layout.goal()
+
+  <svg
+    class="board"
+    viewBox="{-size / 2.0} {-size / 2.0} {size} {size}"
+    role="group"
+    aria-label="The cul-de-sac"
+  >
+    <g aria-hidden="true"><Scenery green={[:gus]}/></g>
+    for puck in @pucks { <Piece puck={puck} mood={mood_after([], puck.person)}/> }
+    for puck in @pucks {
+      <NameTag puck={puck} goal={@goal} ruling={@goal.judge([])}/>
+    }
   </svg>
 }
 
@@ -62,19 +85,18 @@ view Piece(puck: Puck, mood: Mood) {
 }
 
 // These are drawn after all of the pucks, so that none is hidden.
-view NameTag(puck: Puck) {
-  live goal = game.attempt.puzzle.goal
-  live places_ahead = @goal.order[game.ruling.done..].find(puck.person)
+view NameTag(puck: Puck, goal: Goal, ruling: Ruling) {
+  live places_ahead = goal.order[ruling.done..].find(puck.person)
 
   <g class="tag" aria-hidden="true" transform="translate({point(puck.position)})">
     <text class="name" y="49">{puck.person.title}</text>
     <g class="mark mark-{puck.person.name}" transform="translate(25 -25)">
-      if @goal.spared.has(puck.person) or game.ruling.slip?.who == puck.person {
+      if goal.spared.has(puck.person) or ruling.slip?.who == puck.person {
         <circle class="forbidden" r="13"/>
         <path d="M-5 -5 l10 10 m0 -10 l-10 10"/>
       } else if @places_ahead is some(ahead) {
         <circle class.next={ahead == 0} r="13"/>
-        <text y="6">{game.ruling.done + ahead + 1}</text>
+        <text y="6">{ruling.done + ahead + 1}</text>
       }
     </g>
   </g>

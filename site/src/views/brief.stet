@@ -12,7 +12,7 @@ pub view Brief() {
   live puzzle = game.attempt.puzzle
   live best = library.best_stars(game.visit)
 
-  <p class="caption">
+  <Masthead title={@puzzle.title}>
     match game.visit {
       :numbered(:level(number)) => "Puzzle {number} of {level_count}"
       :numbered(:street(number)) => "Street {number}"
@@ -20,8 +20,7 @@ pub view Brief() {
     }
     " · Par {@puzzle.par()}"
     if @best > 0 { <Stars count={@best}/> }
-  </p>
-  <h2>{@puzzle.title}</h2>
+  </Masthead>
   <p class="story">{@puzzle.story}</p>
   <div class="goal">
     <ol aria-label="Turn these green, in order">
@@ -55,4 +54,10 @@ pub view Brief() {
       </ul>
     }
   </div>
+}
+
+// A puzzle's title, under a line that says what kind it is.
+pub view Masthead(title: Str, children: view()) {
+  <p class="caption">children()</p>
+  <h2>{title}</h2>
 }

@@ -37,3 +37,5 @@ a[aria-current] { border-color: var(--primary) }
 
 .more { display: flex; flex-wrap: wrap; align-items: center; justify-content: space-between; gap: 0.5rem 1rem }
 .more p { margin: 0 }
+.more + .more { margin-top: 1rem; padding-top: 1rem; border-top: 1px solid var(--border) }
+h3 { margin: 0; font: 700 1.25rem var(--font-heading) }

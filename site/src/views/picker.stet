@@ -9,6 +9,7 @@ import ../rules/campaign
 import ../rules/progress { Choice, level_count }
 import ../rules/puzzle { Puzzle }
 import ../rules/streets { street_count }
+import ../shelf
 import ./face { Face }
 import ./scenery { point, road }
 import ./verdict { Stars }
@@ -19,6 +20,11 @@ pub view Picker(on.close) {
 
   fn visit_any_street() {
     router.push(library.address_of(:street(1 + Random.below(street_count))))
+    on.close()
+  }
+
+  fn make_puzzle() {
+    router.push(library.workshop_address(shelf.new_id()))
     on.close()
   }
 
@@ -51,6 +57,10 @@ pub view Picker(on.close) {
         "There are {street_count} more streets across town. Each has its own address, to send to a friend."
       </p>
       <button on.click={visit_any_street()}><Icon name={icons.dices}/>"Surprise me"</button>
+    </div>
+    <div class="more">
+      <h3>"My puzzles"</h3>
+      <button on.click={make_puzzle()}><Icon name={icons.hammer}/>"Make a puzzle"</button>
     </div>
   </dialog.Dialog>
 }

@@ -1,0 +1,27 @@
+// Steps and questions that the workshop's tests share.
+import test_tabs { BrowserTab, css, open_tab }
+
+import ./rules/people { Person }
+
+pub fn start_puzzle(tab: BrowserTab) {
+  tab.click("Puzzles")
+  tab.click("Make a puzzle")
+}
+
+pub fn open_workshop() -> BrowserTab {
+  tab = open_tab("/")
+  start_puzzle(tab)
+  tab
+}
+
+pub fn type_place(tab: BrowserTab, person: Person, across: Str, down: Str) {
+  tab.click(css("#choose-{person.name}"))
+  tab.type("Across", across)
+  tab.type("Down", down)
+  tab.press("enter")
+}
+
+pub fn on_street(tab: BrowserTab) -> List<Text> { tab.texts(css(".board .name")) }
+
+// Why the latest edit was refused, or "" if it wasn't.
+pub fn refusal(tab: BrowserTab) -> Text { tab.texts(css("main [role=alert]")).join("") }

@@ -1,0 +1,14 @@
+.tools { display: grid; grid-template-columns: minmax(0, 1fr); align-content: start; gap: 0.75rem; min-height: 0; overflow-y: auto; scrollbar-width: thin }
+
+.tool {
+  display: grid;
+  grid-template-columns: minmax(0, 1fr);
+  gap: 0.5rem;
+  padding: 0.75rem;
+  border: 1px solid var(--border);
+  border-radius: 14px;
+  background: var(--card);
+}
+
+h3 { margin: 0; font: 700 1.05rem var(--font-heading) }
+.alert { margin: 0; padding: 0.4rem 0.6rem }

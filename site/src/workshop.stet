@@ -1,0 +1,42 @@
+// The state of the workshop. The puzzle itself is on the shelf, and each edit is made there.
+import ./game
+import ./rules/draft { Draft }
+import ./rules/layout { Edit, Refusal }
+import ./rules/people { Person }
+import ./rules/wording
+import ./shelf
+
+// A refusal is shown beside the part of the workshop that asked for the edit.
+pub type Part = people
+pub data Notice { part: Part, reason: Text }
+
+pub live id: Text? = if game.visit is :workshop(open) { open } else { none }
+pub live draft = if @id is some(id) { shelf.draft_of(id) } else { Draft() }
+pub var chosen = Person.ada
+pub var notice: Notice? = none
+
+task start_afresh {
+  restart on @id
+
+  choose(:ada)
+}
+
+pub fn choose(person: Person) {
+  @chosen = person
+  @notice = none
+}
+
+pub fn apply(part: Part, change: Edit) { revise(part, draft => draft.apply(change)) }
+
+pub fn put_chosen(across: Str, down: Str) {
+  person = @chosen
+  revise(:people, draft => draft.apply(:put(person, layout.read_place(across, down))))
+}
+
+fn revise(part: Part, make_change: fn(edit Draft) fails Refusal) {
+  open = @id else return
+  @notice = none
+  shelf.change(open, make_change) catch refusal {
+    @notice = Notice { part, reason: wording.reason_for(refusal) }
+  }
+}
