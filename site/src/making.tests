@@ -25,3 +25,18 @@ pub fn on_street(tab: BrowserTab) -> List<Text> { tab.texts(css(".board .name"))
 
 // Why the latest edit was refused, or "" if it wasn't.
 pub fn refusal(tab: BrowserTab) -> Text { tab.texts(css("main [role=alert]")).join("") }
+
+pub fn add_to_order(tab: BrowserTab, people: [Person]) {
+  for person in people { tab.click("Add {person.title} to the order") }
+}
+
+pub fn order(tab: BrowserTab) -> List<Text> { tab.texts(css(".order b")) }
+pub fn spared(tab: BrowserTab) -> List<Text> { tab.texts(css(".choices [aria-pressed=true]")) }
+
+pub fn build_the_line(tab: BrowserTab) {
+  type_place(tab, :ada, "0", "100")
+  type_place(tab, :ben, "0", "-100")
+  type_place(tab, :cleo, "150", "0")
+  add_to_order(tab, [:ada, :ben])
+  tab.click("Spare Cleo")
+}

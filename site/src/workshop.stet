@@ -7,7 +7,7 @@ import ./rules/wording
 import ./shelf
 
 // A refusal is shown beside the part of the workshop that asked for the edit.
-pub type Part = people
+pub type Part = people | goal | words
 pub data Notice { part: Part, reason: Text }
 
 pub live id: Text? = if game.visit is :workshop(open) { open } else { none }
@@ -32,6 +32,9 @@ pub fn put_chosen(across: Str, down: Str) {
   person = @chosen
   revise(:people, draft => draft.apply(:put(person, layout.read_place(across, down))))
 }
+
+pub fn set_title(title: Str) { revise(:words, draft => draft.set_title(title)) }
+pub fn set_story(story: Str) { revise(:words, draft => draft.set_story(story)) }
 
 fn revise(part: Part, make_change: fn(edit Draft) fails Refusal) {
   open = @id else return

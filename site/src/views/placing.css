@@ -19,6 +19,6 @@ small { color: var(--muted-foreground); font-size: 0.7rem }
 
 form { display: grid; grid-template-columns: repeat(2, minmax(0, 1fr)) auto auto; align-items: end; gap: 0.35rem; margin: 0 }
 label { gap: 0.1rem; font-size: 0.8rem }
-input { width: 100%; min-width: 0; padding-inline: 0.35rem }
-form button:not(.icon) { padding-inline: 0.5rem }
+input { width: 100%; min-width: 0; font-size: 1rem }
+form button { align-self: end }
 .hint { margin: 0; color: var(--muted-foreground); font-size: 0.8rem }

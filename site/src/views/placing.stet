@@ -8,6 +8,7 @@ import ./face { Portrait }
 pub view Placing() {
   live name = workshop.chosen.title
   live place = workshop.draft.layout.place_of(workshop.chosen)
+  live verb = if @place is none { "Add" } else { "Move" }
   var across = ""
   var down = ""
 
@@ -31,9 +32,7 @@ pub view Placing() {
   <form on.submit={workshop.put_chosen(@across, @down)}>
     <label>"Across" <input autocomplete="off" value={edit @across}/></label>
     <label>"Down" <input autocomplete="off" value={edit @down}/></label>
-    <button>
-      if @place is none { "Add {@name}" } else { "Move {@name}" }
-    </button>
+    <button aria-label="{@verb} {@name}">{@verb}</button>
     <button
       type="button"
       class="ghost icon"

@@ -1,4 +1,12 @@
-.tools { display: grid; grid-template-columns: minmax(0, 1fr); align-content: start; gap: 0.75rem; min-height: 0; overflow-y: auto; scrollbar-width: thin }
+.tools {
+  display: grid;
+  grid-template-columns: minmax(0, 1fr);
+  align-content: start;
+  gap: 0.75rem;
+  min-height: 0;
+  overflow-y: auto;
+  scrollbar-width: thin;
+}
 
 .tool {
   display: grid;
@@ -12,3 +20,5 @@
 
 h3 { margin: 0; font: 700 1.05rem var(--font-heading) }
 .alert { margin: 0; padding: 0.4rem 0.6rem }
+label { gap: 0.1rem; font-size: 0.8rem }
+input, textarea { width: 100%; min-width: 0; font-size: 1rem }

@@ -1,6 +1,8 @@
 // The workshop's heading, and the panels beside its street.
+import ../rules/draft { Draft }
 import ../workshop { Part }
 import ./brief { Masthead }
+import ./listing { Listing }
 import ./placing { Placing }
 
 pub view Heading() {
@@ -10,6 +12,22 @@ pub view Heading() {
 pub view Tools() {
   <div class="tools">
     <Panel part={:people} title="Who stands where"><Placing/></Panel>
+    <Panel part={:goal} title="The goal"><Listing/></Panel>
+    <Panel part={:words} title="The words">
+      <label>
+        "Title"
+        <input
+          autocomplete="off"
+          placeholder={Draft().shown_title()}
+          value={workshop.draft.title}
+          on.input={workshop.set_title(value)}
+        />
+      </label>
+      <label>
+        "Story"
+        <textarea value={workshop.draft.story} on.input={workshop.set_story(value)}></textarea>
+      </label>
+    </Panel>
   </div>
 }
 
@@ -17,8 +35,19 @@ view Panel(part: Part, title: Str, children: view()) {
   <section class="tool tool-{part.name}" aria-label={title}>
     <h3>{title}</h3>
     children()
-    if workshop.notice is some(notice) and notice.part == part {
-      <p class="alert danger" role="alert">{notice.reason}</p>
-    }
+    <Reason part={part}/>
   </section>
+}
+
+// Why an edit in this part was refused.
+pub view Reason(part: Part) {
+  task bring_into_view {
+    restart on workshop.notice
+
+    if workshop.notice?.part == part { Window.scroll_into_view("reason") }
+  }
+
+  if workshop.notice is some(notice) and notice.part == part {
+    <p id="reason" class="alert danger reason-{part.name}" role="alert">{notice.reason}</p>
+  }
 }
