@@ -15,8 +15,9 @@ import ./views/grapevine { Grapevine }
 import ./views/help { Help }
 import ./views/picker { Picker }
 import ./views/replay { Replay }
-import ./views/tools { Heading, Tools }
+import ./views/tools { Heading, Reason, Tools }
 import ./views/verdict { Verdict }
+import ./workshop
 
 // Only a shot saves stars, and nothing else on the page can overwrite them. The player's own
 // puzzles are kept as files, which are apart from the stars.
@@ -101,7 +102,13 @@ view Workshop() {
     // An edit that came before the saved puzzle was read would replace it.
     if not shelf.is_loading {
       <section class="brief"><Heading/></section>
-      <div class="stage"><DraftBoard/></div>
+      <div class="stage">
+        <DraftBoard/>
+        if workshop.draft.layout.places.is_empty() {
+          <p class="prompt">"Drag a neighbor onto the street"</p>
+        }
+        <Reason part={:street}/>
+      </div>
       <div class="side"><Tools/></div>
     }
   </main>

@@ -4,6 +4,7 @@ import widgets/shortcuts { Command }
 
 import ./game
 import ./views/aiming
+import ./views/arranging
 
 pub type Key = turn(degrees: F64) | power(by: Int) | shoot | call_off | take_back | start_over
 
@@ -23,7 +24,10 @@ pub const commands: List<Command<Key>> = [
 var listener = shortcuts.Listener()
 
 pub fn press(event: KeyEvent) {
-  if not game.visit.is_played() { return }
+  if not game.visit.is_played() {
+    if event.key == "Escape" { arranging.call_off() }
+    return
+  }
 
   // A held Space counts once, or it would go on to press the button that the verdict focuses.
   if event.key == " " and event.repeat {

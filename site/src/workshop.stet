@@ -3,11 +3,12 @@ import ./game
 import ./rules/draft { Draft }
 import ./rules/layout { Edit, Refusal }
 import ./rules/people { Person }
+import ./rules/vector { Vector }
 import ./rules/wording
 import ./shelf
 
 // A refusal is shown beside the part of the workshop that asked for the edit.
-pub type Part = people | goal | words
+pub type Part = street | people | goal | words
 pub data Notice { part: Part, reason: Text }
 
 pub live id: Text? = if game.visit is :workshop(open) { open } else { none }
@@ -31,6 +32,10 @@ pub fn apply(part: Part, change: Edit) { revise(part, draft => draft.apply(chang
 pub fn put_chosen(across: Str, down: Str) {
   person = @chosen
   revise(:people, draft => draft.apply(:put(person, layout.read_place(across, down))))
+}
+
+pub fn put_near(person: Person, spot: Vector) {
+  revise(:street, draft => draft.apply(:put(person, layout.place_near(spot))))
 }
 
 pub fn set_title(title: Str) { revise(:words, draft => draft.set_title(title)) }

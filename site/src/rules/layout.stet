@@ -40,6 +40,16 @@ pub type Refusal =
 pub fn read_place(across: Str, down: Str) -> Place {
   x = across.trim().to_int() else fail Refusal.not_whole
   y = down.trim().to_int() else fail Refusal.not_whole
+  place_at(x, y)
+}
+
+pub fn place_near(spot: Vector) -> Place {
+  x = spot.x.round().to_int() else fail Refusal.too_far
+  y = spot.y.round().to_int() else fail Refusal.too_far
+  place_at(x, y)
+}
+
+fn place_at(x: Int, y: Int) -> Place {
   Place { x: i16.of(x) else fail Refusal.too_far, y: i16.of(y) else fail Refusal.too_far }
 }
 

@@ -13,7 +13,7 @@ data Drag { pointer: Int, sling: Sling, earlier_aim: Aim, is_pulled: Bool = fals
 
 var drag: Drag? = none
 
-fn place_of(event: PointerEvent) -> Vector {
+pub fn place_of(event: PointerEvent) -> Vector {
   Vector { x: event.x - event.width / 2.0, y: event.y - event.height / 2.0 } * (size / event.width)
 }
 

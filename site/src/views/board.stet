@@ -7,6 +7,7 @@ import ../rules/physics { Puck }
 import ../rules/tracks { Track, tracks_before }
 import ../workshop
 import ./aiming { Arrows, Route }
+import ./arranging { Bounds }
 import ./face { Face, mood_name }
 import ./remarks { Remarks }
 import ./scenery { Scenery, point, size }
@@ -43,20 +44,29 @@ pub view Board() {
 
 // The street that's being built in the workshop.
 pub view DraftBoard() {
-  live pucks = workshop.draft.layout.pucks()
   live goal = workshop.draft.layout.goal()
 
   <svg
-    class="board"
+    class="board ready"
     viewBox="{-size / 2.0} {-size / 2.0} {size} {size}"
     role="group"
     aria-label="The cul-de-sac"
+    on.pointerdown={arranging.grab(event)}
+    on.pointermove={arranging.carry(event)}
+    on.pointerup={arranging.let_go(event)}
+    on.pointercancel={arranging.call_off()}
   >
-    <g aria-hidden="true"><Scenery green={[:gus]}/></g>
-    for puck in @pucks { <Piece puck={puck} mood={mood_after([], puck.person)}/> }
-    for puck in @pucks {
-      <NameTag puck={puck} goal={@goal} ruling={@goal.judge([])}/>
-    }
+    <g aria-hidden="true">
+      <Scenery green={[:gus]}/>
+      for puck in arranging.at_home {
+        <g class="at-home" transform="translate({point(puck.position)})">
+          <Face person={puck.person} mood={:content}/>
+        </g>
+      }
+    </g>
+    <Bounds/>
+    for puck in arranging.pucks { <Piece puck={puck} mood={mood_after([], puck.person)}/> }
+    for puck in arranging.pucks { <NameTag puck={puck} goal={@goal} ruling={@goal.judge([])}/> }
   </svg>
 }
 

@@ -22,3 +22,12 @@ h3 { margin: 0; font: 700 1.05rem var(--font-heading) }
 .alert { margin: 0; padding: 0.4rem 0.6rem }
 label { gap: 0.1rem; font-size: 0.8rem }
 input, textarea { width: 100%; min-width: 0; font-size: 1rem }
+
+/* This lies over the street, so that nothing moves under the next drag. */
+.reason-street {
+  position: absolute;
+  inset: auto 0.5rem 0.5rem;
+  border: 2px solid var(--alarm);
+  background: var(--card);
+  pointer-events: none;
+}
