@@ -24,6 +24,9 @@ import ./workshop
 claim never uses library.save_stars except [game.shoot]
 claim never uses Storage.set except [library.save_stars, sound.toggle, Storage.set_file]
 
+// Only a shot sets a par.
+claim never uses shelf.record_win except [game.shoot]
+
 // Every sound is a note, and so has to get past the sound switch.
 claim never uses Speaker.play except [sound.note]
 
@@ -67,7 +70,7 @@ view Page() {
         headline="This link is damaged"
         detail="It may have been cut short on its way to you. Ask for it to be sent again."
       />
-      :workshop(_) => <Workshop/>
+      :workshop(id) => <Workshop id={id}/>
       else => <Play/>
     }
     if @is_picking { <Picker on.close={@is_picking = false}/> }
@@ -97,11 +100,11 @@ view Play() {
   </main>
 }
 
-view Workshop() {
+view Workshop(id: Str) {
   <main id="play">
     // An edit that came before the saved puzzle was read would replace it.
     if not shelf.is_loading {
-      <section class="brief"><Heading/></section>
+      <section class="brief"><Heading id={id}/></section>
       <div class="stage">
         <DraftBoard/>
         if workshop.draft.layout.places.is_empty() {

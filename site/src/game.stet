@@ -8,6 +8,7 @@ import ./rules/pace
 import ./rules/physics { ticks_per_slide }
 import ./rules/visit { Visit }
 import ./rules/wording
+import ./shelf
 import ./sound
 
 const first_aim = Aim(0.0, 40)
@@ -26,6 +27,13 @@ tested claim 0 <= @now <= @attempt.end_time()
 // The address leads to the puzzle on show, so that a reload or Back comes to the same one.
 tested claim library.visit_in_address() == @visit
 
+// In a trial, this comes from the maker's best win, and is none until there is one.
+pub live par: Int? = if @visit is :trial(id, _) {
+  shelf.draft_of(id).par()
+} else {
+  @attempt.puzzle.par()
+}
+
 pub live pucks = @attempt.pucks_at(@now)
 pub live changes = @attempt.changes_before(@now)
 pub live ruling = @attempt.puzzle.goal.judge(@changes)
@@ -35,19 +43,24 @@ pub live known_changes = if shoot.running { @changes } else { @attempt.history.c
 
 // How the attempt stands. This stays open until the pucks stop, so as not to spoil the ending.
 pub live outcome = if shoot.running { :open } else { @attempt.outcome() }
-pub live report = if shoot.running { none } else { wording.report_on(@attempt) }
+pub live report = if shoot.running { none } else { wording.report_on(@attempt, par: @par) }
 pub live can_aim = not shoot.running and @outcome == :open
 pub live can_review = not shoot.running and not @attempt.shots.is_empty()
 pub live is_up_to_date = @now == @attempt.end_time()
 
 task follow_address {
-  restart on router.url
+  restart on router.url, shelf.all, shelf.is_loading
 
   open(library.visit_in_address())
 
   // The first unsolved puzzle changes with each win, so the address is made to name this one.
   if @visit is :numbered(choice) and library.named_in_address() is none {
     router.replace(library.address_of(choice))
+  }
+
+  // A puzzle that can't be tried opens in the workshop, and has to stay there once it can be.
+  if @visit is :workshop(id) and router.query("try") is not none and not shelf.is_loading {
+    router.replace(library.workshop_address(id))
   }
 }
 
@@ -75,7 +88,12 @@ pub action shoot() {
   sound.strike()
   await finish_shot()
   if @attempt.outcome() == :solved {
-    library.save_stars(@visit, @attempt.stars())
+    if @visit is :trial(id, _) {
+      shelf.record_win(id, @attempt.aims())
+    } else {
+      library.save_stars(@visit, @attempt.stars())
+    }
+
     sound.fanfare()
   }
 }
@@ -116,7 +134,7 @@ fn finish_shot() {
 // Lines up the next shot of the known solution. If the player has strayed from it, this starts
 // over.
 pub fn show_how() {
-  if shoot.running { return }
+  if shoot.running or @attempt.puzzle.is_trial() { return }
   solution = copy @attempt.puzzle.solution
   is_on_course =
     @can_aim and @attempt.shots.size < solution.size and solution.starts_with(@attempt.aims())

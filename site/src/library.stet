@@ -1,12 +1,15 @@
 // The player's saved stars, and the addresses of the puzzles.
+import browser
 import router
 import storage
 
 import ./rules/challenge { challenge_of }
+import ./rules/draft { Draft }
 import ./rules/link
 import ./rules/progress { Choice, LevelNumber, Progress, StarCount }
 import ./rules/streets { StreetNumber }
 import ./rules/visit { Visit }
+import ./shelf
 
 live saved = storage.slot("green-with-envy", Progress(), from_text: progress.from_saved)
 pub live is_newcomer = @saved.value == Progress()
@@ -40,6 +43,13 @@ pub fn address_of(choice: Choice) -> Href {
 }
 
 pub fn workshop_address(id: Str) -> Href { "?workshop={id}" }
+pub fn trial_address(id: Str) -> Href { "?try={id}" }
+
+// The whole address to send to a friend. This is none until the puzzle is won.
+pub fn link_to(draft: Draft) -> Text? {
+  code = try link.code_for(draft)
+  "{window.origin}{router.url.cut('?').0}?shared={code}"
+}
 
 // An address that names no puzzle gets the first that's unsolved.
 pub fn visit_in_address() -> Visit { named_in_address() else :numbered(@first_unsolved) }
@@ -47,6 +57,11 @@ pub fn visit_in_address() -> Visit { named_in_address() else :numbered(@first_un
 pub fn named_in_address() -> Visit? {
   if numbered_in_address() is some(choice) { return :numbered(choice) }
   if router.query("workshop") is some(id) { return :workshop(id) }
+  if router.query("try") is some(id) {
+    puzzle = shelf.draft_of(id).trial() else return :workshop(id)
+    return :trial(id, puzzle)
+  }
+
   code = try router.query("shared")
   if link.open(code) is some(draft) { :shared(draft) } else { :damaged_link }
 }

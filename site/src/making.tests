@@ -1,6 +1,7 @@
 // Steps and questions that the workshop's tests share.
 import test_tabs { BrowserTab, css, open_tab }
 
+import ./playing { shoot }
 import ./rules/people { Person }
 
 pub fn start_puzzle(tab: BrowserTab) {
@@ -39,4 +40,18 @@ pub fn build_the_line(tab: BrowserTab) {
   type_place(tab, :cleo, "150", "0")
   add_to_order(tab, [:ada, :ben])
   tab.click("Spare Cleo")
+}
+
+pub fn caption(tab: BrowserTab) -> Text { tab.texts(css(".caption")).join("") }
+
+// The link that's on offer, from its first slash on.
+pub fn link(tab: BrowserTab) -> Text? {
+  if tab.count(css(".sharing input")) == 0 { return none }
+  whole = tab.value("Link to your puzzle")
+  whole.strip_prefix("https://page.test") else panic("{whole} leads to another site")
+}
+
+// Takes each of these shots straight up the street.
+pub fn shoot_up(tab: BrowserTab, powers: [Int]) {
+  for power in powers { shoot(tab, 0.0, power) }
 }

@@ -13,6 +13,7 @@ pub data Notice { part: Part, reason: Text }
 
 pub live id: Text? = if game.visit is :workshop(open) { open } else { none }
 pub live draft = if @id is some(id) { shelf.draft_of(id) } else { Draft() }
+pub live par = @draft.par()
 pub var chosen = Person.ada
 pub var notice: Notice? = none
 

@@ -7,16 +7,13 @@ import ./layout { Refusal, least_gap, most_entries, reach }
 
 pub data Report { headline: Text, detail: Text }
 
-// This is none while the attempt is open.
-pub fn report_on(attempt: Attempt) -> Report? {
+// This is none while the attempt is open. A trial has no par of its own, so it's given its maker's.
+pub fn report_on(attempt: Attempt, par: Int? = none) -> Report? {
   goal = attempt.puzzle.goal
   done = goal.judge(attempt.history.changes).done
   match attempt.outcome() {
     :open => none
-    :solved => Report {
-      headline: "Green with envy!",
-      detail: "Solved in {attempt.shots.size.with_noun("shot", "shots")}. Par is {attempt.puzzle.par()}.",
-    }
+    :solved => report_on_win(attempt.shots.size, par else attempt.puzzle.par())
     :spoiled(slip) => report_on_slip(slip, goal, done)
     :everyone_cured => Report {
       headline: "Peace on the street",
@@ -26,6 +23,13 @@ pub fn report_on(attempt: Attempt) -> Report? {
       headline: "Out of shots",
       detail: "{goal.order[done].title} was next.",
     }
+  }
+}
+
+fn report_on_win(shots: Int, par: Int) -> Report {
+  Report {
+    headline: "Green with envy!",
+    detail: "Solved in {shots.with_noun("shot", "shots")}. Par is {par}.",
   }
 }
 
@@ -58,6 +62,10 @@ pub fn describe(change: Change) -> Report {
     :tempted(_) => Report { headline: "{who} was tempted", detail: "by {by}" }
     :content => Report { headline: "{who} was cured", detail: "by {by}" }
   }
+}
+
+pub fn standing(par: Int?) -> Text {
+  if par is some(shots) { "Par {shots}" } else { "Not won yet" }
 }
 
 pub fn reason_for(refusal: Refusal) -> Text {

@@ -66,7 +66,9 @@ pub view DraftBoard() {
     </g>
     <Bounds/>
     for puck in arranging.pucks { <Piece puck={puck} mood={mood_after([], puck.person)}/> }
-    for puck in arranging.pucks { <NameTag puck={puck} goal={@goal} ruling={@goal.judge([])}/> }
+    for puck in arranging.pucks {
+      <NameTag puck={puck} goal={@goal} ruling={@goal.judge([])}/>
+    }
   </svg>
 }
 

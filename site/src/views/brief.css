@@ -10,6 +10,7 @@
   text-transform: uppercase;
 }
 
+.back { margin-inline-start: auto; letter-spacing: 0; text-transform: none }
 h2 { margin: 0; font: 700 1.6rem/1.2 var(--font-heading) }
 .story { margin: 0.25rem 0 0.75rem; font-size: 0.95rem }
 

@@ -5,6 +5,7 @@ import ../game
 import ../library
 import ../rules/envy { mood_after }
 import ../rules/progress { level_count }
+import ../rules/wording
 import ./face { Portrait }
 import ./verdict { Stars }
 
@@ -16,10 +17,16 @@ pub view Brief() {
     match game.visit {
       :numbered(:level(number)) => "Puzzle {number} of {level_count}"
       :numbered(:street(number)) => "Street {number}"
-      else => "Shared puzzle"
+      :shared(_) => "Shared puzzle"
+      else => "Trying"
     }
-    " · Par {@puzzle.par()}"
+    " · {wording.standing(game.par)}"
     if @best > 0 { <Stars count={@best}/> }
+    if game.visit is :trial(id, _) {
+      <a class="button small back" href={library.workshop_address(id)}>
+        <Icon name={icons.pencil}/>"Edit"
+      </a>
+    }
   </Masthead>
   <p class="story">{@puzzle.story}</p>
   <div class="goal">

@@ -43,15 +43,17 @@ pub view Controls() {
         "Shoot"
       </button>
       <span class="shots-left">"{@shots_left.with_noun("shot", "shots")} left"</span>
-      <button
-        class="ghost icon"
-        aria-label="Show me how"
-        data-tip="Show me how"
-        disabled={not game.can_aim}
-        on.click={show_how()}
-      >
-        <Icon name={icons.lightbulb}/>
-      </button>
+      if not game.attempt.puzzle.is_trial() {
+        <button
+          class="ghost icon"
+          aria-label="Show me how"
+          data-tip="Show me how"
+          disabled={not game.can_aim}
+          on.click={show_how()}
+        >
+          <Icon name={icons.lightbulb}/>
+        </button>
+      }
       <button
         class="ghost icon"
         aria-label="Take back"

@@ -1,6 +1,6 @@
 // Setting the order, and who is to be spared.
-import extra/sortable { Sortable }
 import icons { Icon }
+import extra/sortable { Sortable }
 
 import ../rules/people { Person }
 import ../workshop

@@ -44,7 +44,9 @@ pub view Placing() {
       <Icon name={icons.trash_2}/>
     </button>
   </form>
-  <p class="hint">"The middle is 0 across and 0 down, and Gus is 300 down. You can also drag neighbors out of their houses, and home again."</p>
+  <p class="hint">
+    "The middle is 0 across and 0 down, and Gus is 300 down. You can also drag neighbors out of their houses, and home again."
+  </p>
 }
 
 view Neighbor(person: Person) {

@@ -1,3 +1,6 @@
+.next-step { display: grid; grid-template-columns: auto minmax(0, 1fr); align-items: center; gap: 0.5rem; margin-top: 0.4rem }
+.next-step p { margin: 0; color: var(--muted-foreground); font-size: 0.8rem; line-height: 1.2 }
+
 .tools {
   display: grid;
   grid-template-columns: minmax(0, 1fr);

@@ -1,12 +1,38 @@
 // The workshop's heading, and the panels beside its street.
+import icons { Icon }
+import router
+
+import ../library
 import ../rules/draft { Draft }
+import ../rules/wording
 import ../workshop { Part }
 import ./brief { Masthead }
 import ./listing { Listing }
 import ./placing { Placing }
+import ./sharing { Sharing }
 
-pub view Heading() {
-  <Masthead title={workshop.draft.shown_title()}>"Workshop"</Masthead>
+pub view Heading(id: Str) {
+  live can_try = workshop.draft.trial() is not none
+
+  <Masthead title={workshop.draft.shown_title()}>
+    "Workshop · {wording.standing(workshop.par)}"
+  </Masthead>
+  <div class="next-step">
+    <button
+      class="primary"
+      disabled={not @can_try}
+      on.click={router.push(library.trial_address(id))}
+    >
+      <Icon name={icons.play}/>"Try it"
+    </button>
+    if library.link_to(workshop.draft) is some(link) {
+      <Sharing key={link} link={link}/>
+    } else if @can_try {
+      <p>"Win it to get a link to send."</p>
+    } else {
+      <p>"Put someone in the order first."</p>
+    }
+  </div>
 }
 
 pub view Tools() {

@@ -5,18 +5,26 @@ import router
 import ../game
 import ../library
 import ../rules/wording { Report }
+import ../shelf
+import ./sharing { Sharing }
 
 pub view Verdict(report: Report) {
   live is_won = game.outcome == :solved
+  live is_trial = game.attempt.puzzle.is_trial()
 
   <div class="verdict" class.won={@is_won}>
     <div class="heading">
       <h3>{report.headline}</h3>
-      if @is_won { <Stars count={game.attempt.stars()}/> }
+      if @is_won and not @is_trial { <Stars count={game.attempt.stars()}/> }
     </div>
     <p id="verdict-detail">{report.detail}</p>
+    if @is_won
+        and game.visit is :trial(id, _)
+        and library.link_to(shelf.draft_of(id)) is some(link) {
+      <Sharing link={link} takes_focus/>
+    }
     <div class="row">
-      if @is_won {
+      if @is_won and not @is_trial {
         <button
           class="primary"
           autofocus

@@ -1,0 +1,144 @@
+// Trying a puzzle, and sending its link.
+import codec
+import test_tabs { css, open_tab, wait }
+
+import ./making {
+  add_to_order, build_the_line, caption, link, open_workshop, order, shoot_up, type_place,
+}
+import ./playing { best, place_of, steps, verdict }
+import ./rules/building { line_as_sent }
+
+with test_tabs
+
+test "a trial has four shots and no hint or stars, and a win gives the link" {
+  set_time_limit(120s)
+  tab = open_workshop()
+  build_the_line(tab)
+  expect link(tab) is none and caption(tab) == "Workshop · Not won yet"
+  tab.click("Try it")
+  expect tab.is_visible("4 shots left") and tab.count(css("[aria-label='Show me how']")) == 0
+  shoot_up(tab, [10, 5])
+  tab.click("Take back")
+  expect link(tab) is none
+  shoot_up(tab, [15])
+  expect verdict(tab)[..2] == ["Green with envy!", "Solved in 2 shots. Par is 2."]
+  expect tab.count(css(".stars")) == 0 and tab.stored(:local, "green-with-envy") is none
+
+  // library.tests plays this very link.
+  sent = "/?shared={codec.base64_url(line_as_sent)}"
+  expect link(tab) == sent and tab.is_focused("Copy link")
+  tab.press("enter")
+  expect tab.copied() == "https://page.test{sent}" and tab.texts(css(".sharing p")) == ["Copied."]
+  tab.reload()
+  expect tab.is_visible("4 shots left")
+  tab.click("Edit")
+  expect link(tab) == sent and caption(tab) == "Workshop · Par 2"
+}
+
+test "a link follows a shorter win and new words, and a move withdraws it" {
+  set_time_limit(240s)
+  maker = open_workshop()
+  build_the_line(maker)
+  maker.click("Try it")
+  shoot_up(maker, [10, 15])
+  first = link(maker) else ""
+  friend = open_tab(first, browser: "friend")
+  shoot_up(friend, [10, 15])
+  maker.click("Try again")
+  shoot_up(maker, [30])
+  second = link(maker) else ""
+  maker.click("Try again")
+  shoot_up(maker, [10, 15])
+  expect verdict(maker)[1] == "Solved in 2 shots. Par is 1." and link(maker) == second
+  friend.visit(first)
+  expect caption(friend) == "Shared puzzle · Par 2" and best(friend) == "3 of 3 stars"
+  friend.visit(second)
+  expect caption(friend) == "Shared puzzle · Par 1" and best(friend) is none
+  shoot_up(friend, [10, 15])
+  expect best(friend) == "2 of 3 stars"
+
+  (title, story) = (`<b>Tea & "cake"</b> 100% #1 🌿`, "<i>Milk</i> & sugar?")
+  maker.click("Edit")
+  maker.type("Title", title)
+  maker.type("Story", story)
+  expect caption(maker) == "Workshop · Par 1"
+  friend.visit(link(maker) else "")
+  expect friend.texts(css("h2, .story")) == [title, story] and best(friend) == "2 of 3 stars"
+
+  type_place(maker, :cleo, "151", "0")
+  expect link(maker) is none
+  maker.reload()
+  expect link(maker) is none and caption(maker) == "Workshop · Not won yet"
+  maker.click("Try it")
+  shoot_up(maker, [30])
+  friend.visit(link(maker) else "")
+  expect place_of(friend, "cleo") == "translate(151 0)" and best(friend) is none
+}
+
+test "a tie goes by house number, whoever was added first, in the workshop and from the link" {
+  set_time_limit(120s)
+  tab = open_workshop()
+  type_place(tab, :ben, "30", "100")
+  type_place(tab, :ada, "-30", "100")
+  add_to_order(tab, [:ben, :ada])
+  tab.click("Try it")
+  shoot_up(tab, [15])
+  expect verdict(tab)[0] == "Out of order" and link(tab) is none
+  tab.click("Edit")
+  expect link(tab) is none
+  tab.click("Drop 1. Ben")
+  add_to_order(tab, [:ben])
+  tab.click("Try it")
+  shoot_up(tab, [15])
+  friend = open_tab(link(tab) else "", browser: "friend")
+  shoot_up(friend, [15])
+  expect verdict(friend) == ["Green with envy!", "Solved in 1 shot. Par is 1."]
+}
+
+test "someone can be asked for twice, and without them there's nothing to try or share" {
+  set_time_limit(120s)
+  tab = open_workshop()
+  type_place(tab, :ada, "0", "100")
+  type_place(tab, :grandma, "0", "-100")
+  add_to_order(tab, [:ada, :ada])
+  tab.click("Try it")
+  shoot_up(tab, [35])
+  expect link(tab) is not none
+    and steps(tab).map(step => "{step.cut(':').0}")
+      == ["Ada turned green", "Ada was cured", "Ada turned green"]
+  tab.click("Edit")
+  tab.click("Remove Ada")
+  expect order(tab).is_empty() and tab.is_disabled("Try it") and link(tab) is none
+
+  // Back leads to the trial's address, which now opens the workshop.
+  tab.back()
+  type_place(tab, :ada, "0", "100")
+  add_to_order(tab, [:ada])
+  expect caption(tab) == "Workshop · Not won yet"
+}
+
+test "going back to editing in the middle of a winning shot abandons it" {
+  tab = open_workshop()
+  build_the_line(tab)
+  tab.click("Try it")
+  tab.type("Power", "30")
+  tab.click("Shoot")
+  wait(300ms)
+  tab.click("Edit")
+  wait(4s)
+  expect link(tab) is none and place_of(tab, "ada") == "translate(0 100)"
+}
+
+test "a win doesn't count for a street that another tab changed during the shot" {
+  set_time_limit(120s)
+  one = open_workshop()
+  build_the_line(one)
+  other = open_tab(one.address())
+  one.click("Try it")
+  one.type("Power", "30")
+  one.click("Shoot")
+  type_place(other, :cleo, "151", "0")
+  wait(4s)
+  expect place_of(one, "cleo") == "translate(151 0)" and one.is_visible("4 shots left")
+  expect link(one) is none and link(other) is none
+}
