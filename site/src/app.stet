@@ -1,4 +1,5 @@
 import icons { Icon }
+import widgets/dialog
 import widgets/tooltips
 
 import ./game
@@ -26,6 +27,9 @@ claim never uses Storage.set except [library.save_stars, sound.toggle, Storage.s
 
 // Only a shot sets a par.
 claim never uses shelf.record_win except [game.shoot]
+
+// Nobody loses a puzzle without being asked.
+claim before shelf.delete(_) { dialog.confirm returned true }
 
 // Every sound is a note, and so has to get past the sound switch.
 claim never uses Speaker.play except [sound.note]
@@ -70,11 +74,16 @@ view Page() {
         headline="This link is damaged"
         detail="It may have been cut short on its way to you. Ask for it to be sent again."
       />
+      :workshop(id) if shelf.damaged.has(id) => <Damaged
+        headline="This puzzle is damaged"
+        detail="What was saved of it can’t be read. Your other puzzles aren’t affected."
+      />
       :workshop(id) => <Workshop id={id}/>
       else => <Play/>
     }
     if @is_picking { <Picker on.close={@is_picking = false}/> }
     if @is_reading_help { <Help on.close={@is_reading_help = false}/> }
+    <dialog.ConfirmDialog/>
     <tooltips.Tooltips/>
   </div>
 }

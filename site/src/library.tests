@@ -31,6 +31,7 @@ test "a link opens its puzzle, the light bulb wins it, and the stars are its own
   expect best(tab) == "3 of 3 stars" and tab.address() == line_link()
   tab.click("Puzzles")
   expect tab.texts(css(".total")) == ["0 of 36 stars"]
+  expect tab.count(css(".none-yet")) == 1 and tab.count(css(".mine li")) == 0
 }
 
 test "a shared puzzle leads on to the first unsolved one, and leaves the other stars alone" {

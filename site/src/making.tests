@@ -55,3 +55,11 @@ pub fn link(tab: BrowserTab) -> Text? {
 pub fn shoot_up(tab: BrowserTab, powers: [Int]) {
   for power in powers { shoot(tab, 0.0, power) }
 }
+
+// What the picker lists, each with its par.
+pub fn my_puzzles(tab: BrowserTab) -> List<Text> {
+  tab.click("Puzzles")
+  (titles, standings) = (tab.texts(css(".mine b")), tab.texts(css(".mine small")))
+  tab.click("Close")
+  List.filled_by(titles.size, index => "{titles[index]}: {standings[index]}")
+}

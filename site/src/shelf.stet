@@ -7,6 +7,7 @@ import ./rules/layout { Refusal }
 
 live drafts = storage.records<Draft>("green-with-envy-puzzles")
 pub live all = @drafts.all
+pub live damaged = @drafts.unreadable
 pub live is_loading = @drafts.is_loading
 
 // Ids sort by when they were made.
@@ -22,3 +23,5 @@ pub fn change(id: Str, make_change: fn(edit Draft) fails Refusal) {
 }
 
 pub fn record_win(id: Str, aims: [Aim]) { @drafts.change(id, draft => draft.record_win(aims)) }
+
+pub fn delete(id: Str) { @drafts.remove(id) }

@@ -3,7 +3,8 @@ import codec
 import test_tabs { css, open_tab, wait }
 
 import ./making {
-  add_to_order, build_the_line, caption, link, open_workshop, order, shoot_up, type_place,
+  add_to_order, build_the_line, caption, link, my_puzzles, open_workshop, order, shoot_up,
+  type_place,
 }
 import ./playing { best, place_of, steps, verdict }
 import ./rules/building { line_as_sent }
@@ -69,6 +70,7 @@ test "a link follows a shorter win and new words, and a move withdraws it" {
   expect link(maker) is none
   maker.reload()
   expect link(maker) is none and caption(maker) == "Workshop · Not won yet"
+  expect my_puzzles(maker) == ["{title}: Not won yet"]
   maker.click("Try it")
   shoot_up(maker, [30])
   friend.visit(link(maker) else "")

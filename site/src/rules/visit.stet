@@ -12,6 +12,11 @@ pub type Visit =
 
 pub fn Visit.is_played(self) -> Bool { self is :numbered(_) | :shared(_) | :trial(_, _) }
 
+// Which of the player's own puzzles this is, if any.
+pub fn Visit.own_id(self) -> Text? {
+  if self is :workshop(id) | :trial(id, _) { id } else { none }
+}
+
 // Where there's nothing to play, this is an empty street, whose attempt is over before it starts.
 pub fn Visit.puzzle(self) -> Puzzle {
   match self {

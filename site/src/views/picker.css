@@ -39,3 +39,8 @@ a[aria-current] { border-color: var(--primary) }
 .more p { margin: 0 }
 .more + .more { margin-top: 1rem; padding-top: 1rem; border-top: 1px solid var(--border) }
 h3 { margin: 0; font: 700 1.25rem var(--font-heading) }
+.mine { margin-bottom: 0; outline: none }
+.mine li { position: relative }
+.mine b { overflow-wrap: anywhere }
+.mine button { position: absolute; inset: 0 0 auto auto }
+.mine small, .none-yet { margin: 0; color: var(--muted-foreground) }

@@ -9,6 +9,7 @@ import ../rules/campaign
 import ../rules/progress { Choice, level_count }
 import ../rules/puzzle { Puzzle }
 import ../rules/streets { street_count }
+import ../rules/wording
 import ../shelf
 import ./face { Face }
 import ./scenery { point, road }
@@ -62,7 +63,50 @@ pub view Picker(on.close) {
       <h3>"My puzzles"</h3>
       <button on.click={make_puzzle()}><Icon name={icons.hammer}/>"Make a puzzle"</button>
     </div>
+    <MyPuzzles on.open={on.close()}/>
   </dialog.Dialog>
+}
+
+// The newest comes first.
+view MyPuzzles(on.open) {
+  action ask_to_delete(id: Text, title: Text) {
+    skip if running
+
+    if await dialog.confirm(
+      "Delete “{title}”?",
+      detail: "Links that you’ve sent will still work.",
+      accept: "Delete",
+      is_destructive: true,
+    ) {
+      shelf.delete(id)
+    }
+  }
+
+  <ol class="mine" aria-label="My puzzles" tabindex="-1">
+    for id in (shelf.all.keys() + shelf.damaged).sorted().reversed() key id {
+      draft = shelf.all.get(id)
+      title = draft?.shown_title() else "Damaged puzzle"
+      <li>
+        <a
+          href={library.workshop_address(id)}
+          aria-current={if game.visit.own_id() == id { "page" } else { none }}
+          on.click={on.open()}
+        >
+          <Plan puzzle={shelf.draft_of(id).puzzle()}/>
+          <b>{title}</b>
+          <small>
+            if draft is some(sound) { {wording.standing(sound.par())} } else { "Can’t be read" }
+          </small>
+        </a>
+        <button class="ghost icon small" aria-label="Delete {title}" on.click={ask_to_delete(id, title)}>
+          <Icon name={icons.trash_2}/>
+        </button>
+      </li>
+    }
+  </ol>
+  if shelf.all.is_empty() and shelf.damaged.is_empty() and not shelf.is_loading {
+    <p class="none-yet">"None yet. Build a street of your own, and send it to a friend."</p>
+  }
 }
 
 // A small map of where everyone starts.
