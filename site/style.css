@@ -14,3 +14,6 @@
   --gold: #f5b921;
   --ink: #2c2a28;
 }
+
+/* This quotes a player's title, which may be one long word. */
+dialog.confirm { overflow-wrap: anywhere }

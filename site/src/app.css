@@ -82,6 +82,7 @@ h3 { margin: 0 auto 0 0; font: 700 1.05rem var(--font-heading) }
   }
 
   .brief { --portrait-size: 2rem }
+  .brief :global(.story) { max-height: calc(100dvh - 25rem); overflow-y: auto } /* A player’s can be long. */
   .stage { position: sticky; top: 0 }
   .stage :global(.board) { box-shadow: none } /* It would be cut off. */
   .side { gap: 0.5rem }
@@ -91,10 +92,10 @@ h3 { margin: 0 auto 0 0; font: 700 1.05rem var(--font-heading) }
 
 /* If it's short too, the story goes below the controls. */
 @media (orientation: landscape) and (min-width: 640px) and (max-height: 504px) {
-  main { grid-template-areas: none; grid-template-rows: repeat(5, auto) 1fr; row-gap: 0 }
+  main { grid-template-areas: none; grid-template-rows: repeat(5, max-content) 1fr; row-gap: 0 }
   .brief, .side { display: contents }
   .stage { grid-area: 1 / 1 / -1 }
-  .brief :global(.goal) { margin-block: 0.5rem }
-  .brief :global(.story) { order: 1; margin-block: 0.5rem }
+  .brief :global(.goal), .brief :global(.next-step) { margin-block: 0.5rem }
+  .brief :global(.story) { order: 1; max-height: none; margin-block: 0.5rem }
   .story-so-far { order: 2 }
 }

@@ -1,7 +1,12 @@
 // What's in view, without scrolling, in a window that's wider than it is tall.
+import json
 import test_tabs { BrowserTab, css, open_blank_tab, wait }
 
 import ./playing { aim_of, shoot, shoot_as_shown, verdict }
+import ./rules/building { fullest }
+import ./rules/draft { Draft }
+import ./rules/link
+import ./rules/people { Person }
 
 with test_tabs
 
@@ -156,4 +161,91 @@ test "an upright phone has the story, the order, the street, Shoot and the diagr
   for index in 1..parts.size {
     expect parts[index - 1].y + parts[index - 1].height <= parts[index].y
   }
+}
+
+fn open_saved(draft: Draft, address: Str) -> Screen {
+  screen = open_in(640, 360, "/", has_touch: true)
+  screen.tab.store_file("green-with-envy-puzzles/1", json.encode(draft).bytes)
+  screen.tab.visit(address)
+  screen
+}
+
+const upright_windows: List<(Int, Int)> = [(320, 568), (390, 844), (768, 1024)]
+
+fn Screen.expect_upright_fit(edit self, selectors: Str) {
+  for (width, height) in upright_windows {
+    @resize(width, height)
+    expect not @tab.overflows_horizontally(css("html, {selectors}"))
+  }
+}
+
+test "the fullest shared puzzle opens and ends in view, in any window" {
+  set_time_limit(180s)
+  code = link.code_for(fullest([:ada], each("W", "Mow on, m ", "🌿"))) else ""
+  var screen = open_in(640, 360, "/?shared={code}", has_touch: true)
+  expect screen.tab.count(css(".goal li")) == 8
+  for (width, height) in wide_windows {
+    screen.resize(width, height)
+    screen.expect_opening()
+  }
+
+  screen.expect_upright_fit("h2, .story, .goal")
+  shoot(screen.tab, 0.0, 10)
+  for (width, height) in wide_windows {
+    screen.resize(width, height)
+    screen.expect_ending()
+  }
+}
+
+test "a trial opens in view in any window, however its entries are divided" {
+  set_time_limit(180s)
+  people: List<Person> = [:ada, :hank, :cleo, :elsa, :ben, :dev, :iris, :gus]
+  (in_order, spared) = each((1, 7), (4, 4), (8, 0), (6, 1), (5, 1), (3, 2), (1, 3))
+  var draft = fullest(people[..in_order], "W")
+  for person in people[in_order + spared..] { draft.apply(:stop_sparing(person)) }
+  var screen = open_saved(draft, "/?try=1")
+  expect screen.tab.count(css(".goal li")) == in_order + spared
+  for (width, height) in wide_windows {
+    screen.resize(width, height)
+    screen.expect_opening()
+    screen.expect_in_view([".back"])
+  }
+
+  screen.expect_upright_fit(".caption, .goal, .shot")
+}
+
+test "a trial's win shows the link, in any window" {
+  set_time_limit(120s)
+  var screen = open_saved(fullest([:ada], "W"), "/?try=1")
+  shoot(screen.tab, 0.0, 10)
+  for (width, height) in wide_windows {
+    screen.resize(width, height)
+    screen.expect_ending()
+    (words, panel) =
+      (screen.tab.bounding_box(css(".verdict")), screen.tab.bounding_box(css(".shot")))
+    expect words.y + words.height < panel.y + panel.height
+    expect screen.tab.bounding_box(css(".story")).height > 20.0
+  }
+
+  screen.expect_upright_fit(".shot")
+}
+
+test "the fullest workshop fits any window, and its last field can be reached" {
+  set_time_limit(180s)
+  var screen = open_saved(fullest([:ada], "W"), "/?workshop=1")
+  for (width, height) in wide_windows {
+    screen.resize(width, height)
+    screen.tab.focus("Try it")
+    screen.expect_street_with([".next-step button"])
+    screen.tab.focus("Story")
+    screen.expect_street_with([])
+    expect not screen.tab.overflows_horizontally(css(".tools, .tool, .neighbor"))
+  }
+
+  screen.expect_upright_fit(".next-step, .tools, .tool, .neighbor")
+  screen.resize(320, 568)
+  screen.tab.click("Puzzles")
+  expect not screen.tab.overflows_horizontally(css("dialog, .mine a"))
+  screen.tab.click(css(".mine button"))
+  expect not screen.tab.overflows_horizontally(css("dialog.confirm"))
 }

@@ -46,3 +46,18 @@ pub fn forged(part: Str, replacement: Str) -> Text {
   if not line_as_sent.contains(part) { panic("the link has no such part") }
   codec.base64_url(line_as_sent.replace(part, replacement))
 }
+
+// Everyone is on the street, the goal has eight entries, and the words are as long as they can be.
+// If the order is Ada alone, 0° at 10% wins.
+pub fn fullest(order: [Person], word: Str) -> Draft {
+  var draft = drafted([
+    put(:ada, 0, 100), put(:ben, -200, -120), put(:cleo, -200, -40), put(:grandma, -200, 40),
+    put(:dev, -200, 120), put(:elsa, 200, -120), put(:hank, 200, -40), put(:iris, 200, 40),
+  ])
+
+  for person in order { draft.apply(:add_to_order(person)) catch e { panic("{e}") } }
+  for person in Person.all { draft.apply(:spare(person)) catch _ { continue } }
+  draft.set_title(word.repeat(40 / word.char_count())) catch e { panic("{e}") }
+  draft.set_story(word.repeat(200 / word.char_count())) catch e { panic("{e}") }
+  won(draft, [Aim(0.0, 10)])
+}

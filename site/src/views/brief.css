@@ -12,6 +12,8 @@
 
 .back { margin-inline-start: auto; letter-spacing: 0; text-transform: none }
 h2 { margin: 0; font: 700 1.6rem/1.2 var(--font-heading) }
+h2, .story { overflow-wrap: anywhere }
+h2.long { font-size: 1.2rem }
 .story { margin: 0.25rem 0 0.75rem; font-size: 0.95rem }
 
 .goal { display: flex; gap: 1.25rem }
@@ -48,7 +50,22 @@ ol li + li::before {
 .done .mark { background: var(--envy-dark); color: white }
 ul .mark { background: var(--alarm); color: white }
 
+/* Here everyone gets an equal share of one row. */
+.crowded { gap: 0.25rem }
+.crowded ul { padding-inline-start: 0.25rem }
+.crowded li { flex: 0 1 4.25rem; grid-template-columns: minmax(0, 1fr); align-content: start; width: 4.25rem; min-width: 0 }
+.crowded li :global(.portrait) { max-width: 100% }
+.crowded .mark { inset-inline-start: min(50% + 0.35rem, 100% - 1.15rem) }
+.crowded .who { line-height: 1.15; text-align: center }
+
 @media (max-width: 920px), (max-height: 504px) {
   h2 { font-size: 1.3rem }
+  h2.long { font-size: 1rem }
   .story { font-size: 0.875rem }
+  .crowded .who { font-size: 0.68rem }
+}
+
+@media (max-width: 360px) {
+  .goal { gap: 0.25rem }
+  .goal:not(.crowded) ul { flex: none; padding-inline-start: 0.25rem }
 }

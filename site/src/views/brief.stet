@@ -13,6 +13,9 @@ pub view Brief() {
   live puzzle = game.attempt.puzzle
   live best = library.best_stars(game.visit)
 
+  // A player's puzzle can have more in its goal than any numbered one. "Spare" takes extra room.
+  live is_crowded = @puzzle.goal.order.size + 2 * @puzzle.goal.spared.size > 7
+
   <Masthead title={@puzzle.title}>
     match game.visit {
       :numbered(:level(number)) => "Puzzle {number} of {level_count}"
@@ -29,7 +32,7 @@ pub view Brief() {
     }
   </Masthead>
   <p class="story">{@puzzle.story}</p>
-  <div class="goal">
+  <div class="goal" class.crowded={@is_crowded}>
     <ol aria-label="Turn these green, in order">
       for place, person in @puzzle.goal.order key place {
         is_done = place < game.ruling.done
@@ -66,5 +69,5 @@ pub view Brief() {
 // A puzzle's title, under a line that says what kind it is.
 pub view Masthead(title: Str, children: view()) {
   <p class="caption">children()</p>
-  <h2>{title}</h2>
+  <h2 class.long={title.char_count() > 22}>{title}</h2>
 }

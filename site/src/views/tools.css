@@ -21,6 +21,7 @@
   background: var(--card);
 }
 
+.tool :global(button:not(.plain, .ghost, li > *)) { border: 1px solid var(--border) }
 h3 { margin: 0; font: 700 1.05rem var(--font-heading) }
 .alert { margin: 0; padding: 0.4rem 0.6rem }
 label { gap: 0.1rem; font-size: 0.8rem }
