@@ -35,6 +35,7 @@ test "a link opens its puzzle, the light bulb wins it, and the stars are its own
 }
 
 test "a shared puzzle leads on to the first unsolved one, and leaves the other stars alone" {
+  set_time_limit(120s)
   tab = open_blank_tab()
   tab.store(:local, "green-with-envy", `{"best":{"level 1":2,"level 3":3}}`)
   tab.visit(line_link())

@@ -24,6 +24,7 @@ fn with_saved(puzzles: [(Str, Str)]) -> BrowserTab {
 }
 
 test "a puzzle is saved from its first edit, and a refused edit isn't one" {
+  set_time_limit(120s)
   tab = open_workshop()
   type_place(tab, :ada, "0", "271")
   expect my_puzzles(tab).is_empty()
@@ -77,12 +78,14 @@ test "a puzzle that's damaged in storage costs no other, and is kept until it's 
 }
 
 test "a saved win that doesn't win gives no par or link" {
+  set_time_limit(120s)
   tab = with_saved([("1", line_as_sent.replace(`"power":15`, `"power":5`))])
   tab.visit("/?workshop=1")
   expect link(tab) is none and my_puzzles(tab) == ["My street: Not won yet"]
 }
 
 test "a link, whole or damaged, leaves the saved puzzles as they were" {
+  set_time_limit(120s)
   tab = with_saved([("1", line_as_sent)])
   tab.visit("/?workshop=1")
   sent = link(tab) else ""

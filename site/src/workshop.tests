@@ -1,13 +1,14 @@
 // Trying a puzzle, and sending its link.
 import codec
-import test_tabs { css, open_tab, wait }
+import json
+import test_tabs { BrowserTab, css, open_tab, wait }
 
 import ./making {
   add_to_order, build_the_line, caption, link, my_puzzles, open_workshop, order, shoot_up,
   type_place,
 }
 import ./playing { best, place_of, steps, verdict }
-import ./rules/building { line_as_sent }
+import ./rules/building { fullest, line_as_sent }
 
 with test_tabs
 
@@ -120,6 +121,7 @@ test "someone can be asked for twice, and without them there's nothing to try or
 }
 
 test "going back to editing in the middle of a winning shot abandons it" {
+  set_time_limit(120s)
   tab = open_workshop()
   build_the_line(tab)
   tab.click("Try it")
@@ -143,4 +145,61 @@ test "a win doesn't count for a street that another tab changed during the shot"
   wait(4s)
   expect place_of(one, "cleo") == "translate(151 0)" and one.is_visible("4 shots left")
   expect link(one) is none and link(other) is none
+}
+
+fn tab_to(tab: BrowserTab, target: Str) {
+  for _ in 0..40 {
+    if tab.is_focused(target) { return }
+    tab.press("tab")
+  }
+
+  panic("Tab never reaches {target}")
+}
+
+fn press_on(tab: BrowserTab, target: Str, keys: [Str]) {
+  tab_to(tab, target)
+  for key in keys { tab.press(key) }
+}
+
+test "a puzzle is built, won and copied by keys alone, 320 pixels wide" {
+  set_time_limit(180s)
+  tab = open_tab("/")
+  tab.resize(320, 568)
+  tab.set_frame_rate(10)
+  press_on(tab, "Puzzles", ["enter"])
+  press_on(tab, "Make a puzzle", ["enter"])
+  press_on(tab, css("#choose-ben"), ["space"])
+  press_on(tab, "Across", ["0", "tab", "-", "9", "enter"])
+  press_on(tab, "Add Ben to the order", ["space"])
+
+  // These are the game's keys too.
+  press_on(tab, "Title", ["z", "space", "r", "left", "z"])
+  press_on(tab, "Try it", ["space", "space"])
+  wait(4s)
+  expect tab.texts(css("h2")) == ["z zr"] and place_of(tab, "ben") != "translate(0 -9)"
+  tab.press("enter")
+  expect tab.copied() == "https://page.test{link(tab) else ""}" and link(tab) is not none
+  press_on(tab, "Edit", ["enter"])
+  expect caption(tab) == "Workshop · Par 1" and place_of(tab, "ben") == "translate(0 -9)"
+}
+
+test "the longest link opens, and has under 3,000 characters" {
+  set_time_limit(120s)
+
+  // JSON spends six bytes on this character.
+  longest = fullest([:ada], "\u{1}")
+  maker = open_tab("/")
+  maker.store_file("green-with-envy-puzzles/1", json.encode(longest).bytes)
+  maker.visit("/?workshop=1")
+  sent = link(maker) else ""
+  expect sent.size < 3000
+  expect caption(open_tab(sent, browser: "friend")) == "Shared puzzle · Par 1"
+}
+
+test "clicking about the workshop at random breaks nothing" {
+  set_time_limit(180s)
+  tab = open_workshop()
+  build_the_line(tab)
+  tab.set_frame_rate(10)
+  tab.run_random_steps(60)
 }

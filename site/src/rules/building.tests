@@ -55,8 +55,14 @@ pub fn fullest(order: [Person], word: Str) -> Draft {
     put(:dev, -200, 120), put(:elsa, 200, -120), put(:hank, 200, -40), put(:iris, 200, 40),
   ])
 
-  for person in order { draft.apply(:add_to_order(person)) catch e { panic("{e}") } }
-  for person in Person.all { draft.apply(:spare(person)) catch _ { continue } }
+  for person in order {
+    draft.apply(:add_to_order(person)) catch e { panic("{e}") }
+  }
+
+  for person in Person.all {
+    draft.apply(:spare(person)) catch _ { continue }
+  }
+
   draft.set_title(word.repeat(40 / word.char_count())) catch e { panic("{e}") }
   draft.set_story(word.repeat(200 / word.char_count())) catch e { panic("{e}") }
   won(draft, [Aim(0.0, 10)])

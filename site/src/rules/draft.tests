@@ -1,4 +1,12 @@
+import random
+
+import ./attempt { Attempt }
 import ./building { drafted, one_shot, put, the_line, two_shots, won }
+import ./judge { Goal }
+import ./layout { place_near }
+import ./people { Person }
+import ./physics { puck_of }
+import ./vector { Vector }
 
 test "a win sets the par, and only a shorter one replaces it" {
   var draft = the_line()
@@ -70,4 +78,31 @@ test "a puzzle that has a par is still tried with four shots" {
 test "saved shots that don't win give no par, and don't stand in the way of a real win" {
   draft = Draft { ..the_line(), shots: [Aim(0.0, 10).saved()] }
   expect draft.par() is none and won(draft, two_shots).par() == 2
+}
+
+// The numbered puzzles leave room between their pucks, but a player can pack them against the curb.
+test "in the tightest crowd, pucks never overlap or leave the street" (seed: u32) {
+  var dice = random.new(seed), draft = Draft()
+  var people = Person.all.filter(person => person != :gus)
+  dice.shuffle(edit people)
+  corner = Vector.toward(F64(dice.below(8)) * 45.0) * 270.0
+  for person in people {
+    for tries in 0..400 {
+      spot = corner + Vector.toward(dice.float() * 360.0) * F64(tries)
+      draft.apply(:put(person, place_near(spot))) catch _ { continue }
+      break
+    }
+  }
+
+  var attempt = Attempt(Puzzle { ..draft.puzzle(), goal: Goal { order: [:grandma] } })
+  for _ in 0..4 {
+    gus = puck_of(attempt.pucks_at(attempt.end_time()), :gus).position
+    attempt.shoot(Aim((corner - gus).bearing() + F64(dice.between(-10, 10)), 100))
+    pucks = attempt.pucks_at(attempt.end_time())
+    for index, puck in pucks {
+      (x, y) = (puck.position.x, puck.position.y)
+      expect puck.position.length() < 273.01 or (x.abs() < 90.0 and 0.0 < y < 393.01)
+      expect pucks[..index].all(other => (other.position - puck.position).length() > 53.99)
+    }
+  }
 }

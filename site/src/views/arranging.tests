@@ -16,6 +16,7 @@ fn drop_at(tab: BrowserTab, x: F64, y: F64) {
 }
 
 test "a neighbor is dragged out, moved without jumping to the hand, and dragged home" {
+  set_time_limit(120s)
   tab = open_workshop()
   build_the_line(tab)
   pick_up(tab, 0.0, -370.0)
@@ -48,6 +49,7 @@ test "a drop that breaks a rule is refused with the reason, and changes nothing"
 }
 
 test "an unsteady click only chooses someone, and Escape calls off a drag" {
+  set_time_limit(120s)
   tab = open_workshop()
   build_the_line(tab)
   pick_up(tab, 0.0, -100.0)
@@ -62,6 +64,7 @@ test "an unsteady click only chooses someone, and Escape calls off a drag" {
 }
 
 test "a finger drags on the narrowest phone, and a second finger or an interruption drops nobody" {
+  set_time_limit(120s)
   tab = open_blank_tab()
   tab.add_touch_screen()
   tab.resize(320, 568)

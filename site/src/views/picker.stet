@@ -98,7 +98,11 @@ view MyPuzzles(on.open) {
             if draft is some(sound) { {wording.standing(sound.par())} } else { "Can’t be read" }
           </small>
         </a>
-        <button class="ghost icon small" aria-label="Delete {title}" on.click={ask_to_delete(id, title)}>
+        <button
+          class="ghost icon small"
+          aria-label="Delete {title}"
+          on.click={ask_to_delete(id, title)}
+        >
           <Icon name={icons.trash_2}/>
         </button>
       </li>

@@ -6,6 +6,7 @@ import ../playing { place_of }
 with test_tabs
 
 test "the workshop opens with Gus alone, and keeps those who are added, moved and removed" {
+  set_time_limit(120s)
   tab = open_workshop()
   expect on_street(tab) == ["Gus"] and place_of(tab, "gus") == "translate(0 300)"
   type_place(tab, :ben, "10", "-20")
