@@ -94,13 +94,27 @@ pub fn Layout.place_of(self, person: Person) -> Place? {
 
 // Everyone on the street, by house number.
 pub fn Layout.pucks(self) -> List<Puck> {
-  Person.all.filter_map(person => {
-    place = try @place_of(person)
-    stand(person, F64(place.x), F64(place.y))
-  })
+  claim every person: Person {
+    (any puck in result { puck.person == person }) == (person == :gus or @places.has(person))
+  }
+
+  claim every puck in result {
+    place = @places.get(puck.person) else Place { x: 0, y: 300 }
+    identical(puck, stand(puck.person, F64(place.x), F64(place.y)))
+  }
+
+  Person.all.map(person => @puck_for(person)).filter_map(puck => puck)
+}
+
+pub fn Layout.puck_for(self, person: Person) -> Puck? {
+  place = try @place_of(person)
+  stand(person, F64(place.x), F64(place.y))
 }
 
 pub fn Layout.goal(self) -> Goal {
+  claim result.order == @order
+  claim every person: Person { result.spared.has(person) == @spared.has(person) }
+
   Goal { order: @order, spared: Person.all.filter(person => @spared.has(person)) }
 }
 

@@ -23,9 +23,11 @@ proof fn same_puzzle(one: Draft, other: Draft) {
   require one == other
   claim identical(one.puzzle(), other.puzzle())
 
-  prove every person: Person { one.layout.place_of(person) == other.layout.place_of(person) }
-  prove identical(one.layout.pucks(), other.layout.pucks())
-
+  map_same(
+    Person.all,
+    person => one.layout.puck_for(person),
+    person => other.layout.puck_for(person),
+  )
   filter_same(
     Person.all,
     person => one.layout.spared.has(person),

@@ -6,6 +6,7 @@ import widgets/dialog
 import ../game
 import ../library
 import ../rules/campaign
+import ../rules/draft { Draft }
 import ../rules/progress { Choice, level_count }
 import ../rules/puzzle { Puzzle }
 import ../rules/streets { street_count }
@@ -84,7 +85,7 @@ view MyPuzzles(on.open) {
 
   <ol class="mine" aria-label="My puzzles" tabindex="-1">
     for id in (shelf.all.keys() + shelf.damaged).sorted().reversed() key id {
-      draft = shelf.all.get(id)
+      draft: read Draft? = shelf.all.get(id)
       title = draft?.shown_title() else "Damaged puzzle"
       <li>
         <a
