@@ -3,6 +3,7 @@
 Gus has a new lawn mower, and envy spreads on contact. Shoot his puck into the cul-de-sac, and turn
 the neighbors green in the order that the puzzle asks for. A branching diagram then shows who passed
 it to whom. There are twelve puzzles that teach the game, and 500 generated streets after them.
+You can also make your own, and send it to a friend as a link.
 
 It's a web page in HTML and SVG, written in Stet. Stet's pages are experimental, and this one has
 only been tried in Chromium. Running it needs Node 22.15 or later.
@@ -26,8 +27,8 @@ Where room is short, the picture narrows and the words keep their size.
 In any window that's wider than it is tall, from 640 by 360 up, a puzzle opens with the whole
 street, the order and Shoot in view, and its verdict comes into view beside the street. The street
 takes up more than half of the height. In a small one, it stays put while the column beside it
-scrolls, and in a short one the story goes below the controls. An upright phone has everything in
-one column.
+scrolls, and in a short one the story goes below the controls. A story that would push Shoot out of
+view scrolls by itself. An upright phone has everything in one column.
 
 ## The rules
 
@@ -89,6 +90,23 @@ The brief left these open, so they're this game's own choices:
 - A link is damaged if it's cut short, breaks the building rules, or doesn't hold one to four shots
   of which the last wins. The page says so, offers the first unsolved puzzle, and saves nothing.
 
+The ticket left these open, so they're this game's own choices:
+
+- Those who aren't on the street wait at their houses. Dragging someone out adds them, and dragging
+  them home removes them. Only the drop is an edit. A typed place counts once Add or Move is
+  pressed.
+- An edit that leaves the places and the goal as they were keeps the par. Moving someone away and
+  back doesn't.
+- A character is a Unicode code point, so 🌿 is one and a flag is two. Line breaks and runs of spaces
+  are kept, and show as one space.
+- Nobody is spared twice, and the spared are listed by house number.
+- The workshop and the trial have addresses, so Back and a reload work. Only `?shared=…` is for
+  sending. A link that has lost even that word is an address that names no puzzle.
+- A saved puzzle that can't be read is listed as damaged, and left as it is until it's deleted. One
+  whose saved shots don't win is "Not won yet".
+- Deleting the puzzle that's open leaves an empty workshop. If another tab edits the one that's
+  being tried, the trial starts over.
+
 These must always hold:
 
 - Every link that the workshop gives opens exactly the puzzle that was built.
@@ -97,7 +115,7 @@ These must always hold:
 
 ## What's proved
 
-These hold for every input, and say nothing of a call that panics. The claims are in site/src/rules.
+These hold for every input, and say nothing of a call that panics. Most are in site/src/rules.
 
 - **Spreading** (envy.stet). The changes are exactly those that the rules give for the collisions,
   in time order. Only a green puck passes envy on, only Grandma cures, Grandma never changes, and
@@ -119,14 +137,30 @@ These hold for every input, and say nothing of a call that panics. The claims ar
   order, from the giver's latest change to the lane of whoever changed. A branch starts at the top
   only if its giver hasn't changed, and nobody has two lanes. Drawing it is only tested.
 - **Stars** (attempt.stet, progress.stet). A win gets three stars within par, two at par plus one,
-  and one at par plus two. Anything else gets none. Recording a result keeps the better score for
-  that puzzle, and changes no other's. The search for the first unsolved puzzle finds it, if there
-  is one. Reading saved stars is only tested, and so is that the page records the right result.
+  and one at par plus two. Anything else gets none, and so does a trial. Recording a result keeps
+  the better score for that puzzle, and changes no other's, numbered or shared. Two shared puzzles
+  have their stars in common exactly when their places, goal and par are the same (challenge.stet).
+  The search for the first unsolved puzzle finds it, if there is one. Reading saved stars is only
+  tested, and so is that the page records the right result.
+- **Building** (layout.stet, draft.stet). Every puzzle that's built keeps the rules for places,
+  entries and words. One from a link or from storage is checked against them each time it's read.
+  Placing, listing or sparing someone, or setting the words, is refused exactly when it would break
+  a rule, and a refused edit changes nothing. Removing someone takes them out of the goal. A change
+  to the places or the goal withdraws the win, and new words keep its shots. A win is never replaced
+  by one that isn't shorter. That a shorter one does replace it is only tested, and so are
+  rearranging the goal, and turning a drag or typed text into a place.
+- **Links** (link.stet). A puzzle has a link exactly when its maker's shots win on the last of them,
+  and that link opens the same words, places, goal and shots. Whatever opens is won at par by those
+  shots, which is checked on every opening by playing them. It's only tested that the light bulb
+  lines them up, that a win in a trial passes that check, that a link that's cut short is refused,
+  and that a link's text gets into an address and out again.
+- **Deleting** (app.stet). A puzzle is deleted only after a question was answered with yes.
 
-The compiler also checks that only a shot saves stars, and that nothing else writes to the browser's
-storage but the sound switch (app.stet). It checks that every sound goes through the one function
-that looks at that switch (app.stet, package.stet). A goal can't both ask for someone and spare
-them, which is checked as each goal is made.
+The compiler also checks that only a shot saves stars or records a maker's win, and that nothing
+else writes to the storage that has the stars but the sound switch (app.stet). The player's puzzles
+are kept apart, in IndexedDB. It checks that every sound goes through the one function that looks at
+that switch (app.stet, package.stet). A goal can't both ask for someone and spare them, which is
+checked as each goal is made.
 
 ## What's only tested
 
@@ -145,6 +179,10 @@ them, which is checked as each goal is made.
 - That every row of the diagram can be read, with two to nine people in it, in six windows.
 - That the street fits in windows of many shapes, and comes into view when a key aims. What's in
   view as a puzzle opens and ends, in wide windows of 16 shapes.
+- The workshop, by mouse, finger and keys alone. Saving, listing and deleting puzzles, with damaged
+  ones, full storage and two tabs at once. That links and their stars are written as they first
+  were.
+- That the workshop, and a player's puzzle with the longest words and goal, fit the same windows.
 - That no note is played while Sound is off, and which notes a win plays while it's on.
 
 Nothing checks how the notes sound, or how the animations look.
@@ -153,8 +191,15 @@ Nothing checks how the notes sound, or how the animations look.
 
 site/src/rules has no vars or views. A shot is worked out in full there, as a list of collisions and
 then a list of changes. game.stet moves a clock through the result, and site/src/views draws it. A
-puck has no color of its own, since that's read from the list of changes.
+puck has no color of its own, since that's read from the list of changes. workshop.stet makes edits
+to a puzzle on shelf.stet, which saves them, and library.stet works out what an address leads to.
 
-The page uses Stet's look, icons, dialog, tooltips and shortcuts. It leaves extra/tree_view, because
-the diagram isn't a tree of rows to open and close: a stubborn neighbor has two givers, and the rows
-have to stay in time order.
+The page uses Stet's look, icons, dialog, tooltips, shortcuts and extra/sortable. It leaves these:
+
+- extra/tree_view, because the diagram isn't a tree of rows to open and close: a stubborn neighbor
+  has two givers, and the rows have to stay in time order.
+- Toasts, because a refusal belongs beside its field, and a title that's too long would raise one
+  for each key.
+- MultiSelect, because the order repeats people, and the few who can be spared fit in a row.
+- extra/sortable's dragging for the street, because a finger would have to rest before each drag.
+- extra/data_table, because "My puzzles" is a grid of maps like the rest of the picker.
