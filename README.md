@@ -148,7 +148,8 @@ These hold for every input, and say nothing of a call that panics. Most are in s
   a rule, and a refused edit changes nothing. Removing someone takes them out of the goal. A change
   to the places or the goal withdraws the win, and new words keep its shots. A win is never replaced
   by one that isn't shorter. That a shorter one does replace it is only tested, and so are
-  rearranging the goal, and turning a drag or typed text into a place.
+  rearranging the goal, turning a drag or typed text into a place, and that each control makes the
+  right edit.
 - **Links** (link.stet). A puzzle has a link exactly when its maker's shots win on the last of them,
   and that link opens the same words, places, goal and shots. Whatever opens is won at par by those
   shots, which is checked on every opening by playing them. It's only tested that the light bulb
