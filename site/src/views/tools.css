@@ -21,7 +21,9 @@
   background: var(--card);
 }
 
-.tool :global(button:not(.plain, .ghost, li > *)) { border: 1px solid var(--border) }
+/* In dark mode a button is the color of its panel. */
+.tool :global(button:not(.plain, .ghost, li > *)) { border: 1px solid light-dark(transparent, #55594e) }
+
 h3 { margin: 0; font: 700 1.05rem var(--font-heading) }
 .alert { margin: 0; padding: 0.4rem 0.6rem }
 label { gap: 0.1rem; font-size: 0.8rem }
