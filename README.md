@@ -80,6 +80,11 @@ The brief left these open, so they're this game's own choices:
 - Once the order has someone in it, "Try it" gives four shots, with no hint and no stars. A win sets
   the par and gives the link, and only a shorter win replaces it. Changing a place or the goal
   withdraws both. Changing the words keeps the par, and updates the link.
+- In a trial, "Make this the goal" is offered once a shot has stopped, if anyone has turned green,
+  however the attempt stands. The order becomes those who turned green, as the diagram lists them,
+  repeats included. The spared stay so, unless they turned. The attempt counts as the maker's win,
+  and the workshop opens with the new goal, its par and its link. If the goal comes out as it was,
+  the earlier win stays unless this one is shorter.
 - A puzzle is saved in the browser from its first edit, with its win, and is listed under "My
   puzzles". Deleting one asks first. One that's damaged in storage costs no other.
 - A link holds the whole puzzle, so nothing that its maker does later affects it. It plays like any
@@ -90,7 +95,7 @@ The brief left these open, so they're this game's own choices:
 - A link is damaged if it's cut short, breaks the building rules, or doesn't hold one to four shots
   of which the last wins. The page says so, offers the first unsolved puzzle, and saves nothing.
 
-The ticket left these open, so they're this game's own choices:
+The tickets left these open, so they're this game's own choices:
 
 - Those who aren't on the street wait at their houses. Dragging someone out adds them, and dragging
   them home removes them. Only the drop is an edit. A typed place counts once Add or Move is
@@ -106,12 +111,18 @@ The ticket left these open, so they're this game's own choices:
   whose saved shots don't win is "Not won yet".
 - Deleting the puzzle that's open leaves an empty workshop. If another tab edits the one that's
   being tried, the trial starts over.
+- "Make this the goal" is refused if the chain and those who are still spared come to more than
+  eight entries. The reason shows beside the button, and the attempt stays as it is.
+- A chain's par counts the shots up to the last that turned someone, since that's the one that wins.
+  Any after it are dropped.
 
 These must always hold:
 
 - Every link that the workshop gives opens exactly the puzzle that was built.
 - Every shared puzzle that opens can be won at its par, by following the light bulb.
 - The numbered puzzles, their addresses and their stars stay as they are.
+- The order that "Make this the goal" sets is exactly the diagram's list of who turned green.
+- That button changes nobody's starting place, none of the words, no other puzzle and no stars.
 
 ## What's proved
 
