@@ -1,6 +1,7 @@
 // One try at a puzzle: the shots taken so far, and all that came of them.
 import ./aim { Aim }
 import ./envy { Bump, Change, History, mood_after }
+import ./people { Person }
 import ./physics { Impact, Puck, Slide, ticks_per_slide }
 import ./puzzle { Puzzle }
 
@@ -159,6 +160,11 @@ pub fn played(puzzle: Puzzle, aims: [Aim]) -> Attempt {
 
 pub fn Attempt.aims(self) -> List<Aim> { @shots.map(shot => shot.aim) }
 pub fn Attempt.end_time(self) -> Int { @shots.size * ticks_per_slide }
+
+// Everyone who has turned green, in order, and as often as they did.
+pub fn Attempt.chain(self) -> List<Person> {
+  @history.changes.filter(change => change.mood == :green).map(change => change.who)
+}
 
 pub fn Attempt.pucks_at(self, time: Int) -> List<Puck> {
   if @shots.get(time / ticks_per_slide) is some(shot) {

@@ -30,6 +30,12 @@ pub fn the_line() -> Draft {
 pub const two_shots: List<Aim> = [Aim(0.0, 10), Aim(0.0, 15)]
 pub const one_shot: List<Aim> = [Aim(0.0, 30)]
 
+// Ada rattles between Gus and Grandma. At 0°, she turns seven times at 80%, eight at 85% and nine
+// at 95%.
+pub fn the_rattle() -> Draft {
+  drafted([put(:ada, 0, 244), put(:grandma, 0, 180), :add_to_order(:ada)])
+}
+
 pub fn won(take draft: Draft, aims: [Aim]) -> Draft {
   draft.record_win(aims)
   draft

@@ -2,8 +2,9 @@
 import json { Json }
 
 import ./aim { Aim, SavedAim }
-import ./attempt { played }
+import ./attempt { Attempt, played }
 import ./layout { Edit, Layout, Refusal }
+import ./people { Person }
 import ./puzzle { Puzzle, trial_shots }
 
 pub const longest_title = 40
@@ -97,4 +98,41 @@ pub fn Draft.record_win(edit self, aims: [Aim]) {
   if @par() is some(par) and aims.size >= par { return }
   won = Draft { ..self, shots: aims.map(aim => aim.saved()) }
   if won.par() is not none { self = won }
+}
+
+// Makes the chain of an attempt at this puzzle its goal, and the attempt its win.
+pub fn Draft.adopt(edit self, attempt: Attempt) {
+  require not attempt.chain().is_empty()
+
+  // The order is exactly who turned green in these changes, which `diagram_of` has as its rows.
+  spec rows = attempt.history.changes
+  spec turned = rows.filter(row => row.mood == :green).map(row => row.who)
+  claim if fails { identical(self, old self) } else { @layout.order == turned }
+  claim if succeeds {
+    every person: Person {
+      @layout.spared.has(person) == (old @layout.spared.has(person) and not turned.has(person))
+    }
+  }
+
+  claim @title == old @title and @story == old @story
+  claim identical(@layout.places, old @layout.places)
+
+  // The new goal never asks for something that the attempt didn't do, or forbids what it did.
+  claim if succeeds { @layout.goal().is_met_by(rows) }
+
+  // While the goal is the same, a win is only ever replaced by a shorter one.
+  claim if @layout == old @layout and (old self).par() is some(par) {
+    @shots == old @shots or @shots.size < par
+  }
+
+  layout = @layout.with_order(attempt.chain())
+  if layout != @layout { self = Draft { ..self, layout, shots: [] } }
+
+  // The new goal watches every turning.
+  goal = @layout.goal()
+  proof filter_same(rows, row => goal.watches(row), row => row.mood == :green)
+
+  // Playing for the new goal stops at the shot that wins, and so drops any that came after it.
+  replay = played(Puzzle { ..attempt.puzzle, goal }, attempt.aims())
+  @record_win(replay.aims())
 }

@@ -1,11 +1,10 @@
 import random
 
-import ./attempt { Attempt }
-import ./building { drafted, one_shot, put, the_line, two_shots, won }
+import ./building { drafted, one_shot, put, the_line, the_rattle, two_shots, won }
 import ./judge { Goal }
 import ./layout { place_near }
-import ./people { Person }
-import ./physics { puck_of }
+import ./link
+import ./physics { puck_of, ticks_per_slide }
 import ./vector { Vector }
 
 test "a win sets the par, and only a shorter one replaces it" {
@@ -78,6 +77,90 @@ test "a puzzle that has a par is still tried with four shots" {
 test "saved shots that don't win give no par, and don't stand in the way of a real win" {
   draft = Draft { ..the_line(), shots: [Aim(0.0, 10).saved()] }
   expect draft.par() is none and won(draft, two_shots).par() == 2
+}
+
+fn tried(draft: Draft, aims: [Aim]) -> Attempt {
+  played(draft.trial() else panic("the order is empty"), aims)
+}
+
+fn adopted(take draft: Draft, aims: [Aim]) -> Draft {
+  draft.adopt(tried(draft, aims))
+  draft
+}
+
+test "a chain's par counts idle shots before its last turning, and none after" {
+  (out, back) = (Aim(0.0, 5), Aim(180.0, 5))
+  aims = [out, back, Aim(0.0, 10), back]
+  draft = adopted(the_line(), aims)
+  expect tried(the_line(), aims).outcome() == :out_of_shots
+  expect draft.layout.goal() == Goal { order: [:ada], spared: [:cleo] }
+  expect draft.par() == 3 and draft.puzzle().solution == aims[..3]
+}
+
+test "a chain that's the goal already replaces only a longer win" {
+  (longer, shorter) = (won(the_line(), two_shots), won(the_line(), one_shot))
+  expect adopted(shorter, two_shots) == shorter and adopted(shorter, [Aim(0.0, 31)]) == shorter
+  expect adopted(longer, one_shot) == shorter
+}
+
+test "a chain that's a new goal replaces even a shorter win" {
+  var draft = the_line()
+  draft.apply(:drop_from_order(0))
+  expect adopted(won(draft, one_shot), two_shots) == won(the_line(), two_shots)
+}
+
+test "Gus is in the chain only if he catches it back, and then isn't spared" {
+  draft = drafted([put(:ada, 0, 100), put(:grandma, -100, 200), :add_to_order(:ada), :spare(:gus)])
+  expect adopted(draft, [Aim(0.0, 10)]).layout.goal() == Goal { order: [:ada], spared: [:gus] }
+  expect adopted(draft, [Aim(-1.0, 100)]).layout.goal() == Goal { order: [:ada, :gus] }
+}
+
+test "a chain is refused if, with those who are still spared, it has over eight entries" {
+  var draft = the_rattle()
+  expect adopted(draft, [Aim(0.0, 85)]).layout.order == List.filled(8, Person.ada)
+  expect adopted(draft, [Aim(0.0, 95)]) fails Refusal.goal_full
+  draft.apply(:spare(:gus))
+  expect adopted(draft, [Aim(0.0, 80)]).layout.order == List.filled(7, Person.ada)
+  expect adopted(draft, [Aim(0.0, 85)]) fails Refusal.goal_full
+}
+
+// The neighbors crowd round Grandma, which makes for long chains.
+fn any_draft(edit dice: random.Rng) -> Draft {
+  var draft = drafted([put(:grandma, 0, 0), put(:ada, 0, 100), :add_to_order(:ada)])
+  for person in Person.all.filter(person => person is not :ada | :grandma) {
+    spot = Vector.toward(dice.float() * 360.0) * F64(dice.between(56, 150))
+    _ = draft.apply(:put(person, place_near(spot))) catch _ {}
+    entry: Edit = if dice.below(4) == 0 { :add_to_order(person) } else { :spare(person) }
+    if dice.below(2) == 0 {
+      _ = draft.apply(entry) catch _ {}
+    }
+  }
+
+  draft
+}
+
+test "any chain that fits gives a link, which its shots win with the same changes" (seed: u32) {
+  var dice = random.new(seed)
+  var draft = any_draft(edit dice)
+  aims = List.filled_by(1 + dice.below(4), _ => {
+    Aim(F64(dice.between(-60, 60)) / 2.0, dice.between(5, 100))
+  })
+
+  attempt = tried(draft, aims)
+  turnings = attempt.history.changes.filter(change => change.mood == :green)
+  last = turnings.last() else return
+  order = turnings.map(change => change.who)
+  spared = draft.layout.goal().spared.filter(person => not order.has(person))
+  if order.size + spared.size > 8 {
+    expect draft.adopt(attempt) fails Refusal.goal_full
+    return
+  }
+
+  draft.adopt(attempt)
+  sent = link.open(link.code_for(draft) else "")?.puzzle() else panic("there's no link")
+  expect sent.pucks == attempt.puzzle.pucks and sent.goal == Goal { order, spared }
+  expect sent.solution == aims[..=last.time / ticks_per_slide]
+  expect attempt.history.changes.starts_with(played(sent, sent.solution).history.changes)
 }
 
 // The numbered puzzles leave room between their pucks, but a player can pack them against the curb.

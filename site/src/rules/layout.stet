@@ -195,6 +195,21 @@ fn Layout.add_to_order(edit self, person: Person) {
   @order.push(person)
 }
 
+// The same street with a whole new order. Those who are in it are no longer spared.
+pub fn Layout.with_order(self, order: [Person]) -> Layout {
+  spec still_spared = @spared.filter(person => not order.has(person))
+  spec can_all_be_listed = every person in order { can_be_listed(person, @places) }
+  claim succeeds == (can_all_be_listed and order.size + still_spared.size <= 8)
+  claim if succeeds {
+    result.order == order and result.spared == still_spared and identical(result.places, @places)
+  }
+
+  spared = @spared.filter(person => not order.has(person))
+  var changed = Layout { places: @places, order: [], spared }
+  for person in order { changed.add_to_order(person) }
+  changed
+}
+
 fn Layout.spare(edit self, person: Person) {
   claim succeeds
     == (old @spared.has(person) or (old @has_entry_for(person) and not old @order.has(person)))

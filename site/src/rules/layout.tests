@@ -60,6 +60,15 @@ test "an entry can be moved along the order, or dropped" {
   expect layout.order == [:ben, :ada]
 }
 
+test "a new order takes its people off the spared, and keeps the rules for entries" {
+  layout = the_line().layout
+  (adas, cleos) = (List.filled(8, Person.ada), List.filled(8, Person.cleo))
+  expect layout.with_order(adas[..7]).goal() == Goal { order: adas[..7], spared: [:cleo] }
+  expect layout.with_order(cleos).goal() == Goal { order: cleos }
+  expect layout.with_order(adas) fails Refusal.goal_full
+  expect layout.with_order([:cleo, :dev]) fails Refusal.absent(:dev)
+}
+
 test "removing someone takes them out of the goal" {
   var layout = the_line().layout
   for change in [Edit.add_to_order(:ada), :remove(:ada), :remove(:cleo)] { layout.apply(change) }
