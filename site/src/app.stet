@@ -5,6 +5,7 @@ import widgets/tooltips
 import ./game
 import ./keys
 import ./library
+import ./rules/draft { Draft }
 import ./shelf
 import ./sound
 import ./speaker { Oscillators, Speaker }
@@ -25,8 +26,9 @@ import ./workshop
 claim never uses library.save_stars except [game.shoot]
 claim never uses Storage.set except [library.save_stars, sound.toggle, Storage.set_file]
 
-// Only a shot sets a par.
+// Only a shot sets a par, or making what happened the goal.
 claim never uses shelf.record_win except [game.shoot]
+claim never uses Draft.record_win except [game.shoot, game.adopt]
 
 // Nobody loses a puzzle without being asked.
 claim before shelf.delete(_) { dialog.confirm returned true }

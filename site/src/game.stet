@@ -46,6 +46,7 @@ pub live outcome = if shoot.running { :open } else { @attempt.outcome() }
 pub live report = if shoot.running { none } else { wording.report_on(@attempt, par: @par) }
 pub live can_aim = not shoot.running and @outcome == :open
 pub live can_review = not shoot.running and not @attempt.shots.is_empty()
+pub live can_adopt = @visit is :trial(_, _) and @can_review and not @attempt.chain().is_empty()
 pub live is_up_to_date = @now == @attempt.end_time()
 
 task follow_address {
@@ -151,6 +152,15 @@ pub fn take_back() {
 pub fn start_over() {
   @aim = @attempt.aims().first() else return
   switch_to(Attempt(@attempt.puzzle))
+}
+
+// Makes what happened in a trial its goal, and goes back to the workshop. This fails if the edit is
+// refused.
+pub fn adopt() {
+  :trial(id, _) = @visit else return
+  if not @can_adopt { return }
+  shelf.change(id, draft => draft.adopt(@attempt))
+  router.push(library.workshop_address(id))
 }
 
 fn switch_to(take other: Attempt) {

@@ -3,6 +3,7 @@ import icons { Icon }
 
 import ../game
 import ../rules/aim { least_power }
+import ./adopting { Adopting }
 
 pub view Controls() {
   live shots_left = game.attempt.puzzle.shot_limit() - game.attempt.shots.size
@@ -73,5 +74,6 @@ pub view Controls() {
         <Icon name={icons.rotate_ccw}/>
       </button>
     </div>
+    <Adopting/>
   </div>
 }

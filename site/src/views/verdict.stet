@@ -6,6 +6,7 @@ import ../game
 import ../library
 import ../rules/wording { Report }
 import ../shelf
+import ./adopting { Adopting }
 import ./sharing { Sharing }
 
 pub view Verdict(report: Report) {
@@ -45,6 +46,7 @@ pub view Verdict(report: Report) {
       if not @is_won and game.attempt.shots.size > 1 {
         <button on.click={game.take_back()}><Icon name={icons.undo_2}/>"Take back"</button>
       }
+      <Adopting/>
     </div>
   </div>
 }
