@@ -2,8 +2,9 @@
 import json
 import test_tabs { BrowserTab, css, open_blank_tab, wait }
 
+import ./making { caption }
 import ./playing { aim_of, shoot, shoot_as_shown, verdict }
-import ./rules/building { fullest }
+import ./rules/building { fullest, the_rattle }
 import ./rules/draft { Draft }
 import ./rules/link
 import ./rules/people { Person }
@@ -228,6 +229,42 @@ test "a trial's win shows the link, in any window" {
   }
 
   screen.expect_upright_fit(".shot")
+}
+
+// An upright phone may have scrolled the header away. Scrolling stops on a whole pixel.
+fn Screen.expect_wholly_shown(self, selector: Str) {
+  box = @tab.bounding_box(css(selector))
+  expect 0.0 <= box.y and box.y + box.height < F64(@height) + 1.0
+  expect not @tab.overflows_horizontally(css("html, main, .shot, {selector}"))
+}
+
+test "a tap makes what happened the goal, and brings its link into view" {
+  set_time_limit(180s)
+
+  // One shot leaves these open, won and lost.
+  var screen = open_saved(fullest(each([:ada, :ben], [:ada], [:ben, :ada]), "W"), "/?try=1")
+  shoot(screen.tab, 0.0, 10)
+  for (width, height) in wide_windows + upright_windows {
+    screen.resize(width, height)
+    for target in ["Edit", "Make this the goal"] { screen.tab.focus(target) }
+    screen.expect_wholly_shown(".adopt")
+  }
+
+  (width, height) = each((320, 568), (640, 360))
+  screen.resize(width, height)
+  screen.tab.tap("Make this the goal")
+  expect caption(screen.tab) == "Workshop · Par 1"
+  screen.expect_in_view([".caption", ".next-step button"])
+}
+
+test "the reason why a chain is refused comes into view" {
+  set_time_limit(120s)
+  var screen = open_saved(the_rattle(), "/?try=1")
+  (width, height) = each((320, 568), (640, 360))
+  screen.resize(width, height)
+  shoot(screen.tab, 0.0, 95)
+  screen.tab.tap("Make this the goal")
+  screen.expect_wholly_shown("[role=alert]#reason")
 }
 
 test "the fullest workshop fits any window, and its last field can be reached" {

@@ -4,7 +4,7 @@ import json
 import test_tabs { BrowserTab, css, open_tab, wait }
 
 import ./making {
-  add_to_order, build_the_line, caption, link, my_puzzles, open_workshop, order, shoot_up,
+  add_to_order, build_the_line, caption, link, my_puzzles, open_workshop, order, shoot_up, spared,
   type_place,
 }
 import ./playing { best, place_of, steps, verdict }
@@ -161,6 +161,11 @@ fn press_on(tab: BrowserTab, target: Str, keys: [Str]) {
   for key in keys { tab.press(key) }
 }
 
+fn type_in(tab: BrowserTab, target: Str, text: Str) {
+  tab_to(tab, target)
+  for character in text.chars { tab.press("{character}") }
+}
+
 test "a puzzle is built, won and copied by keys alone, 320 pixels wide" {
   set_time_limit(180s)
   tab = open_tab("/")
@@ -181,6 +186,41 @@ test "a puzzle is built, won and copied by keys alone, 320 pixels wide" {
   expect tab.copied() == "https://page.test{link(tab) else ""}" and link(tab) is not none
   press_on(tab, "Edit", ["enter"])
   expect caption(tab) == "Workshop · Par 1" and place_of(tab, "ben") == "translate(0 -9)"
+}
+
+test "a miss is made the goal by keys alone, in the smallest windows" {
+  set_time_limit(240s)
+  (width, height) = each((320, 568), (640, 360))
+  tab = open_workshop()
+  tab.resize(width, height)
+  tab.set_frame_rate(10)
+  for (name, across, down) in [("ada", "0", "100"), ("ben", "0", "-100"), ("cleo", "150", "0")] {
+    press_on(tab, css("#choose-{name}"), ["space"])
+    type_in(tab, "Across", across)
+    type_in(tab, "Down", down)
+    tab.press("enter")
+  }
+
+  for target in ["Add Ben to the order", "Add Ada to the order", "Spare Cleo"] {
+    press_on(tab, target, ["space"])
+  }
+
+  type_in(tab, "Title", "Oops")
+  press_on(tab, "Try it", ["enter"] + ["down"; 10] + ["space"])
+  wait(4s)
+  expect verdict(tab)[0] == "Out of order" and tab.is_focused("Try again")
+  tab.press("tab")
+  expect tab.is_focused("Make this the goal") and not tab.overflows_horizontally(css("html, main"))
+  tab.press(if width == 320 { "space" } else { "enter" })
+  expect caption(tab) == "Workshop · Par 1" and tab.texts(css("h2")) == ["Oops"]
+  expect order(tab) == ["1. Ada", "2. Ben"] and spared(tab) == ["Cleo"]
+  expect tab.is_focused("Copy link") and not tab.overflows_horizontally(css("html, main"))
+  tab.press("enter")
+  sent = link(tab) else ""
+  expect tab.copied() == "https://page.test{sent}"
+  friend = open_tab(sent, browser: "friend")
+  shoot_up(friend, [30])
+  expect best(friend) == "3 of 3 stars"
 }
 
 test "the longest link opens, and has under 3,000 characters" {
