@@ -114,7 +114,7 @@ The tickets left these open, so they're this game's own choices:
 - "Make this the goal" is refused if the chain and those who are still spared come to more than
   eight entries. The reason shows beside the button, and the attempt stays as it is.
 - A chain's par counts the shots up to the last that turned someone, since that's the one that wins.
-  Any after it are dropped.
+  Any after it are dropped. Back in the workshop, the focus is on "Copy link".
 
 These must always hold:
 
@@ -157,10 +157,17 @@ These hold for every input, and say nothing of a call that panics. Most are in s
   entries and words. One from a link or from storage is checked against them each time it's read.
   Placing, listing or sparing someone, or setting the words, is refused exactly when it would break
   a rule, and a refused edit changes nothing. Removing someone takes them out of the goal. A change
-  to the places or the goal withdraws the win, and new words keep its shots. A win is never replaced
-  by one that isn't shorter. That a shorter one does replace it is only tested, and so are
-  rearranging the goal, turning a drag or typed text into a place, and that each control makes the
-  right edit.
+  to the places or the goal withdraws the win, and new words keep its shots. Until then, a win is
+  never replaced by one that isn't shorter. That a shorter one does replace it is only tested, and
+  so are rearranging the goal, turning a drag or typed text into a place, and that each control
+  makes the right edit.
+- **Making what happened the goal** (draft.stet). The order becomes exactly those who turned green
+  in the attempt's list of changes, and that list meets the new goal. The spared stay so unless they
+  turned, and the places and words are unchanged. A chain of people on the street is refused exactly
+  when the goal would have over eight entries, and then nothing changes. A new goal is never left
+  with shots that don't win it, and the same goal keeps its win or gets a shorter one. It's only
+  tested that the attempt does become the win, what its par is, when the button is offered, and that
+  it edits just the puzzle that's being tried.
 - **Links** (link.stet). A puzzle has a link exactly when its maker's shots win on the last of them,
   and that link opens the same words, places, goal and shots. Whatever opens is won at par by those
   shots, which is checked on every opening by playing them. It's only tested that the light bulb
@@ -168,11 +175,11 @@ These hold for every input, and say nothing of a call that panics. Most are in s
   and that a link's text gets into an address and out again.
 - **Deleting** (app.stet). A puzzle is deleted only after a question was answered with yes.
 
-The compiler also checks that only a shot saves stars or records a maker's win, and that nothing
-else writes to the storage that has the stars but the sound switch (app.stet). The player's puzzles
-are kept apart, in IndexedDB. It checks that every sound goes through the one function that looks at
-that switch (app.stet, package.stet). A goal can't both ask for someone and spare them, which is
-checked as each goal is made.
+The compiler also checks that only a shot saves stars, that only a shot or "Make this the goal"
+records a maker's win, and that nothing else writes to the storage that has the stars but the sound
+switch (app.stet). The player's puzzles are kept apart, in IndexedDB. It checks that every sound
+goes through the one function that looks at that switch (app.stet, package.stet). A goal can't both
+ask for someone and spare them, which is checked as each goal is made.
 
 ## What's only tested
 
@@ -194,6 +201,7 @@ checked as each goal is made.
 - The workshop, by mouse, finger and keys alone. Saving, listing and deleting puzzles, with damaged
   ones, full storage and two tabs at once. That links and their stars are written as they first
   were.
+- "Make this the goal", by mouse, finger and keys alone, and that random chains give links that win.
 - That the workshop, and a player's puzzle with the longest words and goal, fit the same windows.
 - That no note is played while Sound is off, and which notes a win plays while it's on.
 

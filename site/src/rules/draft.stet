@@ -117,8 +117,19 @@ pub fn Draft.adopt(edit self, attempt: Attempt) {
   claim @title == old @title and @story == old @story
   claim identical(@layout.places, old @layout.places)
 
+  // A chain from this street is refused only if it would overfill the goal.
+  spec is_from_here = every person in turned {
+    person == :gus or (person != :grandma and old @layout.places.has(person))
+  }
+
+  spec still_spared = (old @layout.spared).count(person => not turned.has(person))
+  claim succeeds == (is_from_here and turned.size + still_spared <= 8)
+
   // The new goal never asks for something that the attempt didn't do, or forbids what it did.
   claim if succeeds { @layout.goal().is_met_by(rows) }
+
+  // A new goal is never left with shots that don't win it.
+  claim @layout == old @layout or @shots.is_empty() or @par() is not none
 
   // While the goal is the same, a win is only ever replaced by a shorter one.
   claim if @layout == old @layout and (old self).par() is some(par) {

@@ -197,16 +197,27 @@ fn Layout.add_to_order(edit self, person: Person) {
 
 // The same street with a whole new order. Those who are in it are no longer spared.
 pub fn Layout.with_order(self, order: [Person]) -> Layout {
-  spec still_spared = @spared.filter(person => not order.has(person))
+  spec still_spared = @spared.count(person => not order.has(person))
   spec can_all_be_listed = every person in order { can_be_listed(person, @places) }
-  claim succeeds == (can_all_be_listed and order.size + still_spared.size <= 8)
+  claim succeeds == (can_all_be_listed and order.size + still_spared <= 8)
+  claim if succeeds { result.order == order and identical(result.places, @places) }
   claim if succeeds {
-    result.order == order and result.spared == still_spared and identical(result.places, @places)
+    every person: Person {
+      result.spared.has(person) == (@spared.has(person) and not order.has(person))
+    }
   }
 
   spared = @spared.filter(person => not order.has(person))
   var changed = Layout { places: @places, order: [], spared }
-  for person in order { changed.add_to_order(person) }
+  spec start = changed
+  prove start.spared.size == still_spared
+  for at, person in order {
+    invariant changed.order == order[..at]
+    invariant identical(changed.places, @places) and identical(changed.spared, start.spared)
+
+    changed.add_to_order(person)
+  }
+
   changed
 }
 

@@ -12,7 +12,12 @@ pub view Sharing(link: Str, takes_focus: Bool = false) {
 
   <div class="sharing">
     <input readonly aria-label="Link to your puzzle" value={link}/>
-    <button id="copy-link" class.primary={takes_focus} autofocus={takes_focus} on.click={copy_link()}>
+    <button
+      id="copy-link"
+      class.primary={takes_focus}
+      autofocus={takes_focus}
+      on.click={copy_link()}
+    >
       <Icon name={if @was_copied == true { icons.check } else { icons.link }}/>"Copy link"
     </button>
     <p role="status" class.sr-only={@was_copied != false}>
