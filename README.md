@@ -126,7 +126,9 @@ These must always hold:
 
 ## What's proved
 
-These hold for every input, and say nothing of a call that panics. Most are in site/src/rules.
+These hold for every input, and say nothing of a call that panics. Most are in site/src/rules. They
+cover the rules, and not the page around them. It's only tested that each control uses the right
+rule on the right puzzle, and that the page draws and saves what the rule gives.
 
 - **Spreading** (envy.stet). The changes are exactly those that the rules give for the collisions,
   in time order. Only a green puck passes envy on, only Grandma cures, Grandma never changes, and
@@ -134,46 +136,48 @@ These hold for every input, and say nothing of a call that panics. Most are in s
 - **Order** (physics.stet). All through a shot, each impact is the earliest of all that are due,
   with ties settled as above. None is left out short of the limit on impacts, only the pucks in an
   impact change course, and a shot always ends. Pucks slide straight from one impact to the next,
-  and stop where they've got to. When two things will touch, and how they bounce, are only tested.
+  and stop where they've got to. Whether and when two things touch, and how they bounce, are only
+  tested.
 - **Shots** (attempt.stet). A shot starts where the last one ended, and strikes only Gus, with the
   aim that was given. Earlier shots stand, and the history has exactly the shots' collisions between
   pucks. Turning an aim into a direction and a distance is only tested, and so is taking back.
-- **Judging** (judge.stet, attempt.stet). A puzzle is solved exactly when the list's turnings of the
-  people that it names are the order, so a win turns nobody who was to be spared. It's spoiled
-  exactly when they leave the order, and the first to do so is blamed. Otherwise it stays open for
-  as long as someone is green and a shot is left. An attempt that's over takes no more shots.
-- **The moment on show** (attempt.stet). The changes for a moment are exactly those before it. Where
-  the pucks are at that moment is only tested.
+- **Judging** (judge.stet, attempt.stet). Only the people that the goal names count. A puzzle is
+  solved exactly when they've turned green just as the order lists them, so a win turns nobody who
+  was to be spared. It's spoiled exactly when one of them turns out of place, and the first to do so
+  is blamed. Otherwise it stays open for as long as someone is green and a shot is left. An attempt
+  that's over takes no more shots.
+- **Replay** (attempt.stet). The changes for any moment are exactly those before it. Where the pucks
+  are at that moment is only tested.
 - **The diagram's layout** (diagram.stet). It has one branch for each change that it's given, in
   order, from the giver's latest change to the lane of whoever changed. A branch starts at the top
-  only if its giver hasn't changed, and nobody has two lanes. Drawing it is only tested.
+  only if its giver hasn't changed, and nobody has two lanes.
 - **Stars** (attempt.stet, progress.stet). A win gets three stars within par, two at par plus one,
   and one at par plus two. Anything else gets none, and so does a trial. Recording a result keeps
   the better score for that puzzle, and changes no other's, numbered or shared. Two shared puzzles
   have their stars in common exactly when their places, goal and par are the same (challenge.stet).
   The search for the first unsolved puzzle finds it, if there is one. Reading saved stars is only
-  tested, and so is that the page records the right result.
+  tested.
 - **Building** (layout.stet, draft.stet). Every puzzle that's built keeps the rules for places,
   entries and words. One from a link or from storage is checked against them each time it's read.
   Placing, listing or sparing someone, or setting the words, is refused exactly when it would break
-  a rule, and a refused edit changes nothing. Removing someone takes them out of the goal. A change
-  to the places or the goal withdraws the win, and new words keep its shots. Until then, a win is
-  never replaced by one that isn't shorter. That a shorter one does replace it is only tested, and
-  so are rearranging the goal, turning a drag or typed text into a place, and that each control
-  makes the right edit.
-- **Making what happened the goal** (draft.stet). The order becomes exactly those who turned green
-  in the attempt's list of changes, and that list meets the new goal. The spared stay so unless they
-  turned, and the places and words are unchanged. A chain of people on the street is refused exactly
-  when the goal would have over eight entries, and then nothing changes. A new goal is never left
-  with shots that don't win it, and the same goal keeps its win or gets a shorter one. It's only
-  tested that the attempt does become the win, what its par is, when the button is offered, and that
-  it edits just the puzzle that's being tried.
+  a rule, and a refused edit changes nothing. Removing someone takes them out of the goal.
+  Rearranging the goal is only tested, and so is turning a drag or typed text into a place.
+- **A maker's win** (draft.stet). An edit to the places or the goal withdraws the win, and new words
+  keep its shots. Winning again never replaces it with a win that isn't shorter. That a shorter one
+  does replace it is only tested.
+- **"Make this the goal"** (draft.stet). The order becomes exactly those who turned green in the
+  attempt, and what happened meets the new goal. The spared stay so unless they turned, and the
+  places and words are unchanged. It's refused exactly when the goal would have over eight entries,
+  and then nothing changes. Less is proved of the win: a new goal never gets shots that don't win
+  it, and the same goal never swaps its win for one that's as long or longer. It's only tested that
+  the attempt does become the win, what its par is, and that the same goal doesn't lose its win.
 - **Links** (link.stet). A puzzle has a link exactly when its maker's shots win on the last of them,
-  and that link opens the same words, places, goal and shots. Whatever opens is won at par by those
-  shots, which is checked on every opening by playing them. It's only tested that the light bulb
-  lines them up, that a win in a trial passes that check, that a link that's cut short is refused,
-  and that a link's text gets into an address and out again.
-- **Deleting** (app.stet). A puzzle is deleted only after a question was answered with yes.
+  and that link holds the same words, places, goal and shots. Whatever opens is won at par by those
+  shots, which is checked on every opening by playing them. It's only tested that the puzzle you
+  then play has those words, places and goal, that a win in a trial passes that check, that a link
+  that's cut short is refused, and that a link's text gets into an address and out again.
+- **Deleting** (app.stet). The Delete button deletes only after a question was answered with yes.
+  It isn't proved that nothing else erases a saved puzzle or writes over it.
 
 The compiler also checks that only a shot saves stars, that only a shot or "Make this the goal"
 records a maker's win, and that nothing else writes to the storage that has the stars but the sound
