@@ -75,3 +75,71 @@ Cleo spared. Each bug was seen in the built page, in Chromium.
   Shoot and the verdict.
 
 Only Chromium was tried, and touch was emulated.
+
+## 2027-01-09, second review, at 9d0bd8c
+
+The code is the same as in the review above, whose bugs weren't tried again. This one looked at
+browser settings, crashes, failed saves and long play. Each bug was seen in the built page, in
+Chromium. All three are in what the page shows, and none loses data or misjudges a shot.
+
+### Bugs, worst first
+
+**1. With a high-contrast theme, stars that weren't earned look earned.**
+
+- Input: turn on forced colors, as a Windows contrast theme does. It was emulated here, with
+  `forced-colors: active`. In a fresh browser, open the picker. Then win puzzle 1 with 0° at 5%, and
+  -18° at 30%.
+- Right: no puzzle shows a star at first, and the win shows two, since it's one over par.
+- Seen: puzzles 2 to 12 each show three solid stars, under "0 of 36 stars". The win shows three
+  identical solid stars, in a light or a dark theme, though its label for screen readers says two.
+  The open puzzle's name in the picker is also nearly unreadable, in black on dark blue.
+
+**2. With a larger font set in the browser, the order runs off the side of the window.**
+
+- Input: set the browser's font size to 20 pixels, which is Chromium's "Large", and open puzzle 12
+  at 1024 by 768.
+- Right: the whole street, the order and Shoot are in view. README.md promises that "in any window
+  that's wider than it is tall, from 640 by 360 up".
+- Seen: the page is 1,140 pixels wide, and scrolls sideways. Elsa is cut in half, and Iris, the
+  aim's figures, Take back, Start over and nearly all of Puzzles are out of view. At 24 pixels
+  ("Very large") it's 1,368 wide, so 1280 by 720 loses Iris and the foot of the street too.
+
+**3. Puzzle 12 scrolls sideways at 320 pixels, if the scroll bar takes up room.**
+
+- Input: open puzzle 12 at 320 by 568 in a desktop browser, without touch emulation. Play 8° at 60%,
+  and then -48.5° at 25%.
+- Right: "neither the diagram nor the page scrolls sideways", which is case 1 of the ticket "Mend
+  small screens and damaged stars" (d295b35).
+- Seen: before and after the shots, the page is 318 pixels wide in 305 of room. It has a sideways
+  scroll bar, and Iris and her number are cut off. With a phone's scroll bars it fits.
+
+### For the owner to decide
+
+- **A browser crash can lose the latest stars.** Win puzzles 1 to 3, see "9 of 36 stars", and kill
+  the browser 2, 10 or 30 seconds later. It reopens with 6. After 70 seconds it keeps all 9. A
+  puzzle that had been built in the workshop survived a kill. README.md doesn't mention the gap.
+- **Once "Your changes couldn't be saved" is dismissed, later failures are silent.** With site data
+  blocked, edit a puzzle and dismiss the notice. Then build and win another. No notice shows, and
+  "My puzzles" lists both as usual. The browser does ask before a reload, and then both are gone.
+  A later edit is just as silent when the site's storage is full.
+- **After a puzzle is chosen in the picker, Space opens the picker again,** since the focus is back
+  on Puzzles. The help says that Space shoots.
+
+### Tried, with nothing found
+
+- All 12 puzzles and 500 streets in Chromium, in one sitting, by the light bulb and Next puzzle.
+  Each gave three stars, and none took over 51 ms to open.
+- 300 random links of one to four shots, made by a separate JavaScript copy of the physics and
+  rules, with shots taken back and replays cut short along the way. Each opened and won at par, and
+  all 1,195 rows of the diagrams, and who ended up green, matched the copy.
+- 4,800 random clicks, drags, keys, Backs and Forwards, in two tabs at once that began on the same
+  puzzle. Nothing panicked, and the two pickers agreed after every round.
+- Fast typing and Undo in the story with a second tab open, and moving an entry of the order while
+  the other tab shortened it.
+- Double clicks and double taps on Next puzzle, Try again and an entry's Drop button.
+- A shot with 46 changes, and one that reaches 2,000 impacts, with the processor slowed four times.
+  No frame took over 70 ms. With 200 saved puzzles, the picker opened in 0.2 seconds.
+- Puzzles 1, 4, 10 and 12, a win, a loss and the workshop in 442 window sizes, with and without
+  touch, at the usual font size. Only bug 3 showed.
+
+Only Chromium was tried. Touch was emulated, and frames were sped up for the long runs.
