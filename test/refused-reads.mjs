@@ -1,0 +1,84 @@
+#!/usr/bin/env node
+// What happens to a player's puzzles when the browser refuses to read them.
+import assert from "node:assert/strict"
+import { test } from "node:test"
+
+import { inBrowser } from "./support/chromium.mjs"
+import { build, shoot } from "./support/playing.mjs"
+
+const notice = "Your puzzles couldn’t be read"
+
+const theLine = {
+  title: "Precious",
+  places: { Ada: [0, 100], Ben: [0, -100], Cleo: [150, 0] },
+  order: ["Ada", "Ben"],
+  spared: ["Cleo"],
+}
+
+async function openFaultyTab(openTab) {
+  const tab = await openTab()
+  await tab.runBeforeEachPage(() => {
+    for (const [owner, call] of [[IDBFactory, "open"], [IDBDatabase, "transaction"]]) {
+      const real = owner.prototype[call]
+      owner.prototype[call] = function (...values) {
+        if (sessionStorage.refused !== call) return real.apply(this, values)
+        delete sessionStorage.refused
+        throw new DOMException("Refused by the test", "UnknownError")
+      }
+    }
+  })
+  return tab
+}
+
+// This outlasts a reload.
+const refuseNext = (tab, call) => tab.run(call => { sessionStorage.refused = call }, call)
+
+// The page objects to being closed until its changes are on disk.
+const untilSaved = tab =>
+  tab.until(() => dispatchEvent(new Event("beforeunload", { cancelable: true })))
+
+async function linkIn(tab) {
+  await tab.untilShown(".sharing input")
+  return tab.run(() => document.querySelector(".sharing input").value)
+}
+
+// Leaves the workshop open, and gives the puzzle's link.
+async function winTheLine(tab) {
+  await tab.visit("/?workshop=1")
+  await build(tab, theLine)
+  await tab.click("Try it")
+  await shoot(tab, 0, 30)
+  await tab.click("Edit")
+  await untilSaved(tab)
+  return linkIn(tab)
+}
+
+async function listedAfterReload(tab) {
+  await untilSaved(tab)
+  await tab.visit("/?workshop=1")
+  await tab.click("Puzzles")
+  await tab.untilShown(".mine li")
+  return tab.texts(".mine b, .mine small")
+}
+
+test("a refused read is reported, costs no puzzle, and can be tried again", () => inBrowser(async openTab => {
+  const tab = await openFaultyTab(openTab)
+  const link = await winTheLine(tab)
+  await refuseNext(tab, "open")
+  await tab.visit("/?workshop=1")
+  await tab.untilShown("main h2")
+  const headings = await tab.texts("main h2")
+  if ((await tab.texts("main input")).length > 0) await tab.type("Title", "x")
+  assert.deepEqual(await listedAfterReload(tab), ["Precious", "Par 1"])
+  assert.equal(await linkIn(tab), link)
+  assert.deepEqual(headings, [notice])
+
+  await refuseNext(tab, "open")
+  await tab.visit("/?workshop=1")
+  await tab.click("Puzzles")
+  await tab.untilShown("dialog", notice)
+  assert.deepEqual(await tab.texts(".none-yet"), [])
+  await tab.click("Try again")
+  await tab.untilShown(".mine b", "Precious")
+  assert.equal(await linkIn(tab), link)
+}))
