@@ -82,3 +82,54 @@ test("a refused read is reported, costs no puzzle, and can be tried again", () =
   await tab.untilShown(".mine b", "Precious")
   assert.equal(await linkIn(tab), link)
 }))
+
+test("the workshop and a trial each wait at their own address until a read works", () => inBrowser(async openTab => {
+  const tab = await openFaultyTab(openTab)
+  await winTheLine(tab)
+  for (const call of ["open", "transaction"]) {
+    for (const [address, caption] of [["?workshop=1", "Workshop"], ["?try=1", "Trying"]]) {
+      await refuseNext(tab, call)
+      await tab.visit(`/${address}`)
+      await tab.untilShown("main h2", notice)
+      await refuseNext(tab, call)
+      await tab.click("Try again")
+      await tab.until(() => !sessionStorage.refused)
+      assert.deepEqual(await tab.texts("main :is(h2, input, button)"), [notice, "Try again"])
+      await tab.click("Try again")
+      await tab.untilShown(".caption", `${caption} · Par 1`)
+      assert.equal(await tab.run(() => location.search), address)
+    }
+  }
+}))
+
+test("numbered puzzles and links play without my puzzles", () => inBrowser(async openTab => {
+  const tab = await openFaultyTab(openTab)
+  for (const address of ["?puzzle=1", new URL(await winTheLine(tab)).search]) {
+    await refuseNext(tab, "open")
+    await tab.visit(`/${address}`)
+    await tab.click("Show me how")
+    await tab.click("Shoot")
+    await tab.untilShown(".verdict [aria-label='3 of 3 stars']")
+  }
+
+  assert.deepEqual(await listedAfterReload(tab), ["Precious", "Par 1"])
+}))
+
+test("a tab that couldn't read another's edit doesn't undo it or delete it", () => inBrowser(async openTab => {
+  const [tab, other] = [await openFaultyTab(openTab), await openTab()]
+  await winTheLine(tab)
+  await other.visit("/?workshop=1")
+  await tab.click("Puzzles")
+  await tab.click("Delete Precious")
+  await refuseNext(tab, "transaction")
+  await other.type("Title", "Dearer")
+  await tab.untilShown("main h2", notice)
+  await tab.click("Delete")
+
+  // A change to some other puzzle sets off a read that works, and that has to take in both.
+  await other.visit("/?workshop=2")
+  await other.type("Title", "Second")
+  await tab.click("Close")
+  await tab.type("Story", "x")
+  assert.deepEqual(await listedAfterReload(tab), ["Second", "Not won yet", "Dearer", "Par 1"])
+}))

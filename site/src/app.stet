@@ -33,6 +33,9 @@ claim never uses Draft.record_win except [game.shoot, game.adopt]
 // Nobody loses a puzzle without being asked.
 claim before shelf.delete(_) { dialog.confirm returned true }
 
+// Nothing replaces or erases a puzzle that the page hasn't read.
+claim before shelf.save(_, _) { shelf.is_read returned true }
+
 // Every sound is a note, and so has to get past the sound switch.
 claim never uses Speaker.play except [sound.note]
 

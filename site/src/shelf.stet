@@ -3,12 +3,15 @@ import storage
 
 import ./rules/aim { Aim }
 import ./rules/draft { Draft }
-import ./rules/layout { Refusal }
 
 live drafts = storage.records<Draft>("green-with-envy-puzzles")
 pub live all = @drafts.all
 pub live damaged = @drafts.unreadable
 pub live is_loading = @drafts.is_loading
+
+// Whether the page knows what's saved. It doesn't until the first read is over, or if the browser
+// refused the latest.
+pub fn is_read() -> Bool { not @drafts.is_loading and not @drafts.is_unavailable }
 
 // Ids sort by when they were made.
 pub fn new_id() -> Text { "{Clock.now().ms()}-{Random.below(1_000_000)}" }
@@ -16,12 +19,17 @@ pub fn new_id() -> Text { "{Clock.now().ms()}-{Random.below(1_000_000)}" }
 // Until its first edit, a puzzle isn't saved, and has Gus alone on the street.
 pub fn draft_of(id: Str) -> Draft { @all.get(id) else Draft() }
 
-pub fn change(id: Str, make_change: fn(edit Draft) fails Refusal) {
+pub fn change<E>(id: Str, make_change: fn(edit Draft) fails E) {
   var changed = draft_of(id)
   make_change(edit changed)
-  if changed != draft_of(id) { @drafts.set(id, changed) }
+  if changed != draft_of(id) { save(id, changed) }
 }
 
-pub fn record_win(id: Str, aims: [Aim]) { @drafts.change(id, draft => draft.record_win(aims)) }
+pub fn record_win(id: Str, aims: [Aim]) { change(id, draft => draft.record_win(aims)) }
 
-pub fn delete(id: Str) { @drafts.remove(id) }
+pub fn delete(id: Str) { save(id, none) }
+
+// Every write goes through here, so that app.stet can say when there may be one.
+fn save(id: Str, take draft: Draft?) {
+  if draft is some(kept) { @drafts.set(id, kept) } else { @drafts.remove(id) }
+}
