@@ -87,6 +87,8 @@ The brief left these open, so they're this game's own choices:
   the earlier win stays unless this one is shorter.
 - A puzzle is saved in the browser from its first edit, with its win, and is listed under "My
   puzzles". Deleting one asks first. One that's damaged in storage costs no other.
+- If the browser refuses to read your puzzles, the workshop, a trial's address and "My puzzles" say
+  so, and offer to try again. Numbered puzzles and links still play.
 - A link holds the whole puzzle, so nothing that its maker does later affects it. It plays like any
   other, with the maker's shots behind the light bulb, and leads on to the first unsolved puzzle.
   Opening one adds nothing to "My puzzles".
@@ -109,6 +111,8 @@ The tickets left these open, so they're this game's own choices:
   sending. A link that has lost even that word is an address that names no puzzle.
 - A saved puzzle that can't be read is listed as damaged, and left as it is until it's deleted. One
   whose saved shots don't win is "Not won yet".
+- Until your puzzles have been read, none can be made, edited, tried or deleted. That includes a
+  read that's refused after another tab's edit, which also ends the attempt in a trial.
 - Deleting the puzzle that's open leaves an empty workshop. If another tab edits the one that's
   being tried, the trial starts over.
 - "Make this the goal" is refused if the chain and those who are still spared come to more than
@@ -118,6 +122,8 @@ The tickets left these open, so they're this game's own choices:
 
 These must always hold:
 
+- A saved puzzle is only ever changed by your edits to what you were shown of it, your wins, or your
+  deleting it. Nothing replaces or erases one that the page hasn't read.
 - Every link that the workshop gives opens exactly the puzzle that was built.
 - Every shared puzzle that opens can be won at its par, by following the light bulb.
 - The numbered puzzles, their addresses and their stars stay as they are.
@@ -177,7 +183,9 @@ rule on the right puzzle, and that the page draws and saves what the rule gives.
   then play has those words, places and goal, that a win in a trial passes that check, that a link
   that's cut short is refused, and that a link's text gets into an address and out again.
 - **Deleting** (app.stet). The Delete button deletes only after a question was answered with yes.
-  It isn't proved that nothing else erases a saved puzzle or writes over it.
+- **Unread puzzles** (shelf.stet, app.stet). An edit, a win or a delete is saved only after a check
+  that the puzzles have been read. It's only tested that the check notices a refused read, and that
+  nothing else erases a saved puzzle or writes over it.
 
 The compiler also checks that only a shot saves stars, that only a shot or "Make this the goal"
 records a maker's win, and that nothing else writes to the storage that has the stars but the sound
@@ -203,8 +211,8 @@ ask for someone and spare them, which is checked as each goal is made.
 - That the street fits in windows of many shapes, and comes into view when a key aims. What's in
   view as a puzzle opens and ends, in wide windows of 16 shapes.
 - The workshop, by mouse, finger and keys alone. Saving, listing and deleting puzzles, with damaged
-  ones, full storage and two tabs at once. That links and their stars are written as they first
-  were.
+  ones, full storage, refused reads and two tabs at once. That links and their stars are written as
+  they first were.
 - "Make this the goal", by mouse, finger and keys alone, and that random chains give links that win.
 - That the workshop, and a player's puzzle with the longest words and goal, fit the same windows.
 - That no note is played while Sound is off, and which notes a win plays while it's on.

@@ -121,15 +121,22 @@ test("a tab that couldn't read another's edit doesn't undo it or delete it", () 
   await other.visit("/?workshop=1")
   await tab.click("Puzzles")
   await tab.click("Delete Precious")
+  await tab.untilShown("dialog.confirm[open]")
   await refuseNext(tab, "transaction")
   await other.type("Title", "Dearer")
   await tab.untilShown("main h2", notice)
-  await tab.click("Delete")
+  await tab.until(() => !document.querySelector("dialog.confirm[open]"))
 
   // A change to some other puzzle sets off a read that works, and that has to take in both.
   await other.visit("/?workshop=2")
   await other.type("Title", "Second")
   await tab.click("Close")
+  await tab.untilShown("main h2", "Dearer")
+  await refuseNext(tab, "transaction")
+  await other.type("Title", "Third")
+  await tab.click("Try again")
   await tab.type("Story", "x")
-  assert.deepEqual(await listedAfterReload(tab), ["Second", "Not won yet", "Dearer", "Par 1"])
+  await tab.click("Puzzles")
+  await tab.untilShown(".mine b", "Third")
+  assert.deepEqual(await listedAfterReload(tab), ["Third", "Not won yet", "Dearer", "Par 1"])
 }))

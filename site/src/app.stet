@@ -12,7 +12,7 @@ import ./speaker { Oscillators, Speaker }
 import ./views/board { Board, DraftBoard }
 import ./views/brief { Brief }
 import ./views/controls { Controls }
-import ./views/damaged { Damaged }
+import ./views/damaged { Damaged, Unread }
 import ./views/grapevine { Grapevine }
 import ./views/help { Help }
 import ./views/picker { Picker }
@@ -33,8 +33,8 @@ claim never uses Draft.record_win except [game.shoot, game.adopt]
 // Nobody loses a puzzle without being asked.
 claim before shelf.delete(_) { dialog.confirm returned true }
 
-// Nothing replaces or erases a puzzle that the page hasn't read.
-claim before shelf.save(_, _) { shelf.is_read returned true }
+// Nothing replaces or erases a puzzle that the page hasn't read, since these two claim not to.
+claim never uses shelf.save except [shelf.change, shelf.delete]
 
 // Every sound is a note, and so has to get past the sound switch.
 claim never uses Speaker.play except [sound.note]
@@ -79,6 +79,7 @@ view Page() {
         headline="This link is damaged"
         detail="It may have been cut short on its way to you. Ask for it to be sent again."
       />
+      :workshop(_) if shelf.is_unavailable => <Unread/>
       :workshop(id) if shelf.damaged.has(id) => <Damaged
         headline="This puzzle is damaged"
         detail="What was saved of it can’t be read. Your other puzzles aren’t affected."
@@ -116,8 +117,7 @@ view Play() {
 
 view Workshop(id: Str) {
   <main id="play">
-    // An edit that came before the saved puzzle was read would replace it.
-    if not shelf.is_loading {
+    if shelf.is_read() {
       <section class="brief"><Heading id={id}/></section>
       <div class="stage">
         <DraftBoard/>

@@ -50,7 +50,7 @@ pub live can_adopt = @visit is :trial(_, _) and @can_review and not @attempt.cha
 pub live is_up_to_date = @now == @attempt.end_time()
 
 task follow_address {
-  restart on router.url, shelf.all, shelf.is_loading
+  restart on router.url, shelf.all, shelf.is_read()
 
   open(library.visit_in_address())
 
@@ -60,7 +60,7 @@ task follow_address {
   }
 
   // A puzzle that can't be tried opens in the workshop, and has to stay there once it can be.
-  if @visit is :workshop(id) and router.query("try") is not none and not shelf.is_loading {
+  if @visit is :workshop(id) and router.query("try") is not none and shelf.is_read() {
     router.replace(library.workshop_address(id))
   }
 }

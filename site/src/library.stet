@@ -58,6 +58,7 @@ pub fn named_in_address() -> Visit? {
   if numbered_in_address() is some(choice) { return :numbered(choice) }
   if router.query("workshop") is some(id) { return :workshop(id) }
   if router.query("try") is some(id) {
+    if not shelf.is_read() { return :workshop(id) }
     puzzle = shelf.draft_of(id).trial() else return :workshop(id)
     return :trial(id, puzzle)
   }

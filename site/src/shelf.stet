@@ -1,4 +1,5 @@
 // The player's own puzzles. Each is saved by itself, so a damaged one costs no other.
+import browser
 import storage
 
 import ./rules/aim { Aim }
@@ -7,11 +8,18 @@ import ./rules/draft { Draft }
 live drafts = storage.records<Draft>("green-with-envy-puzzles")
 pub live all = @drafts.all
 pub live damaged = @drafts.unreadable
-pub live is_loading = @drafts.is_loading
+pub live is_unavailable = @drafts.is_unavailable
 
 // Whether the page knows what's saved. It doesn't until the first read is over, or if the browser
 // refused the latest.
 pub fn is_read() -> Bool { not @drafts.is_loading and not @drafts.is_unavailable }
+
+// The records have no call for this, but they're read whenever storage may have changed.
+pub action read_again() {
+  skip if running
+
+  _ = await window.dispatch_event(Event("storage"))
+}
 
 // Ids sort by when they were made.
 pub fn new_id() -> Text { "{Clock.now().ms()}-{Random.below(1_000_000)}" }
@@ -20,6 +28,9 @@ pub fn new_id() -> Text { "{Clock.now().ms()}-{Random.below(1_000_000)}" }
 pub fn draft_of(id: Str) -> Draft { @all.get(id) else Draft() }
 
 pub fn change<E>(id: Str, make_change: fn(edit Draft) fails E) {
+  claim before save(_, _) { is_read returned true }
+
+  if not is_read() { return }
   var changed = draft_of(id)
   make_change(edit changed)
   if changed != draft_of(id) { save(id, changed) }
@@ -27,9 +38,13 @@ pub fn change<E>(id: Str, make_change: fn(edit Draft) fails E) {
 
 pub fn record_win(id: Str, aims: [Aim]) { change(id, draft => draft.record_win(aims)) }
 
-pub fn delete(id: Str) { save(id, none) }
+pub fn delete(id: Str) {
+  claim before save(_, _) { is_read returned true }
 
-// Every write goes through here, so that app.stet can say when there may be one.
+  if is_read() { save(id, none) }
+}
+
+// Every write goes through here, so that claims can say when there may be one.
 fn save(id: Str, take draft: Draft?) {
   if draft is some(kept) { @drafts.set(id, kept) } else { @drafts.remove(id) }
 }

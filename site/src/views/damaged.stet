@@ -2,15 +2,32 @@
 import icons { Icon }
 
 import ../library
+import ../shelf
 import ./face { Portrait }
 
-pub view Damaged(headline: Str, detail: Str) {
+pub const unread_headline = "Your puzzles couldn’t be read"
+
+pub view Damaged(headline: Str, detail: Str, children: view()) {
   <main class="damaged">
     <Portrait person={:hank} mood={:tempted(:gus)}/>
     <h2>{headline}</h2>
     <p>{detail}</p>
+    children()
     <a class="button primary" href={library.address_of(library.first_unsolved)}>
       "Play the first unsolved puzzle"<Icon name={icons.arrow_right}/>
     </a>
   </main>
+}
+
+pub view Unread() {
+  <Damaged
+    headline={unread_headline}
+    detail="The browser wouldn’t open them. They’ve been left as they were."
+  >
+    <ReadAgain/>
+  </Damaged>
+}
+
+pub view ReadAgain() {
+  <button on.click={shelf.read_again()}><Icon name={icons.rotate_ccw}/>"Try again"</button>
 }

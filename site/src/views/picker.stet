@@ -12,6 +12,7 @@ import ../rules/puzzle { Puzzle }
 import ../rules/streets { street_count }
 import ../rules/wording
 import ../shelf
+import ./damaged { ReadAgain, unread_headline }
 import ./face { Face }
 import ./scenery { point, road }
 import ./verdict { Stars }
@@ -64,7 +65,11 @@ pub view Picker(on.close) {
       <h3>"My puzzles"</h3>
       <button on.click={make_puzzle()}><Icon name={icons.hammer}/>"Make a puzzle"</button>
     </div>
-    <MyPuzzles on.open={on.close()}/>
+    if shelf.is_unavailable {
+      <div class="more"><p role="alert">"{unread_headline}."</p><ReadAgain/></div>
+    } else {
+      <MyPuzzles on.open={on.close()}/>
+    }
   </dialog.Dialog>
 }
 
@@ -109,7 +114,7 @@ view MyPuzzles(on.open) {
       </li>
     }
   </ol>
-  if shelf.all.is_empty() and shelf.damaged.is_empty() and not shelf.is_loading {
+  if shelf.all.is_empty() and shelf.damaged.is_empty() and shelf.is_read() {
     <p class="none-yet">"None yet. Build a street of your own, and send it to a friend."</p>
   }
 }
