@@ -1,6 +1,6 @@
 import ./campaign
 import ./judge { Goal }
-import ./puzzle { stand }
+import ./puzzle { gus_at_the_mouth, stand }
 
 // Gus, Ada and Ben stand in a line, 200 apart, and Grandma is off to Gus's right.
 fn line_up(goal: Goal) -> Puzzle {
@@ -118,4 +118,32 @@ test "Gus can be shot while he's cured, and catches it back" {
   expect mood_after(attempt.history.changes, :gus) == :content and attempt.outcome() == :open
   attempt.shoot(Aim(-34.0, 15))
   expect attempt.outcome() == :solved
+}
+
+fn trial_of(neighbors: [Puck], goal: Goal) -> Puzzle {
+  Puzzle { title: "", story: "", pucks: [gus_at_the_mouth] + neighbors, goal, solution: [] }
+}
+
+test "Gus never turns someone he would only graze, and always turns someone a little nearer" {
+  (x, y, degrees, changes) = each(
+    (54.0, 100.0, 0.0, 0),
+    (-54.0, 100.0, 0.0, 0),
+    (0.0, 192.0, 30.0, 0),
+    (53.0, 100.0, 0.0, 1),
+  )
+  puzzle = trial_of([stand(:ada, x, y)], Goal { order: [:ada] })
+  expect played(puzzle, [Aim(degrees, each(30..=34))]).history.changes.size == changes
+}
+
+test "Grandma doesn't cure someone who would only graze her" {
+  puzzle =
+    trial_of([stand(:grandma, 54.0, 100.0), stand(:ada, 0.0, -100.0)], Goal { order: [:ada] })
+  attempt = played(puzzle, [Aim(0.0, each(30..=34))])
+  expect attempt.outcome() == :solved and attempt.history.changes.size == 1
+}
+
+test "a neighbor slides past someone she would only graze" {
+  goal = Goal { order: [:ada], spared: [:ben] }
+  puzzle = trial_of([stand(:ada, 0.0, 200.0), stand(:ben, 54.0, 0.0)], goal)
+  expect played(puzzle, [Aim(0.0, each(30..=34))]).outcome() == :solved
 }
