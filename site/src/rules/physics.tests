@@ -106,6 +106,32 @@ test "a shot is stopped at its 2,000th impact" {
   expect slide([gus(0.0, 350.0, 300_000.0, 0.0)]).impacts.size == 2000
 }
 
+// Any two people, one passing the other in any direction, with their centers `distance` apart at
+// the closest. Half of the time the other is sliding too. Neither gets as far as a wall.
+fn passing(seed: u32, distance: F64) -> List<Puck> {
+  var dice = random.new(u64(seed)), people = Person.all.filter(person => person != :grandma)
+  dice.shuffle(edit people)
+  is_still = dice.below(2) == 0
+  other = if is_still and dice.below(4) == 0 { Person.grandma } else { people[1] }
+  drift = Vector.toward(dice.float() * 360.0) * (if is_still { 0.0 } else { dice.float() * 40.0 })
+  (spot, degrees) = (Vector.toward(dice.float() * 360.0) * 30.0, dice.float() * 360.0)
+  (run_up, run_on) = (20.0 + dice.float() * 180.0, 1.0 + dice.float() * 140.0)
+  start = spot + Vector.toward(degrees + 90.0) * distance - Vector.toward(degrees) * run_up
+  journey = drift + Vector.toward(degrees) * (run_up + run_on)
+  [
+    moving(people[0], start.x, start.y, journey.x, journey.y),
+    moving(other, spot.x, spot.y, drift.x, drift.y),
+  ]
+}
+
+test "any two pucks in passing collide exactly when they'd come closer than 54" (seed: u32) {
+  for side in [-1.0, 1.0] {
+    for (distance, impacts) in [(53.0, 1), (53.999_999_998, 1), (54.0, 0), (54.000_000_002, 0)] {
+      expect slide(passing(seed, side * distance)).impacts.size == impacts
+    }
+  }
+}
+
 // Everyone, scattered at random, with Gus struck hard.
 fn crowd(seed: u32) -> List<Puck> {
   var dice = random.new(u64(seed))
