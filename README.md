@@ -33,6 +33,10 @@ view scrolls by itself. An upright phone has everything in one column.
 ## The rules
 
 - Colors change only when two pucks collide. A green puck turns whoever it touches.
+- Two pucks that would only just touch in passing, with their centers never closer than 54, miss.
+  Nobody changes, and the diagram gets no row. To allow for rounding, they have to come closer by
+  more than a billionth. A link or a saved win that depended on such a touch counts as any other
+  whose shots don't win.
 - Collisions are dealt with in time order, counted in millionths of a shot. Of those that are due at
   the same time, the one with the lowest house number goes first, then the lowest other house
   number, and walls after people. One that's caused by another comes after it.
@@ -55,6 +59,8 @@ The brief left these open, so they're this game's own choices:
   attempt.
 - You get par plus two shots. A win within par is three stars, and each extra shot costs one. Stars
   count shots and nothing else, so hints and taking back are free.
+- A bounce comes on the last millionth before the touch, which shifts a puck's new path by a hair.
+  A graze is judged on the path that it really takes.
 - If a shot reaches 2,000 impacts, the pucks stop where they are, and any bump that was still to
   come doesn't happen.
 - A saved entry that isn't a whole number from 0 to 3 counts as no stars for that puzzle alone, and
@@ -126,7 +132,7 @@ These must always hold:
   deleting it. Nothing replaces or erases one that the page hasn't read.
 - Every link that the workshop gives opens exactly the puzzle that was built.
 - Every shared puzzle that opens can be won at its par, by following the light bulb.
-- The numbered puzzles, their addresses and their stars stay as they are.
+- Every numbered puzzle keeps its address, layout, goal, par and stars, and the light bulb wins it.
 - The order that "Make this the goal" sets is exactly the diagram's list of who turned green.
 - That button changes nobody's starting place, none of the words, no other puzzle and no stars.
 
@@ -197,6 +203,7 @@ ask for someone and spare them, which is checked as each goal is made.
 
 - The geometry: shots and ties that were worked out by hand, and random crowds, in which Grandma
   stays put and pucks never overlap, leave the street or gain energy. The limit of 2,000 impacts.
+  That any two pucks miss in a graze, and collide if they'd come two billionths closer.
 - That every puzzle and all 500 streets can be solved at par, with some room for error, and that
   each number still has the title, layout, goal and par that it was released with. A script in test/
   checks those again as JavaScript, which is what players run.

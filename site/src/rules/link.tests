@@ -110,3 +110,13 @@ test "any win in a trial gives a link to the same puzzle, which those shots win 
   expect shared.trial() == trial.puzzle and shared.puzzle().solution == trial.aims()
   expect played(shared.puzzle(), trial.aims()).history == trial.history
 }
+
+test "a link or a saved win that needed a graze doesn't win, and a thin hit still does" {
+  (x, par) = each((54, none), (53, some(1)))
+  text = `{"title":"","story":"","layout":{"places":[["ada",{"x":`
+    + "{x}"
+    + `,"y":100}]],`
+    + `"order":["ada"],"spared":[]},"shots":[{"half_degrees":0,"power":31}]}`
+  expect json.decode<Draft>(text).par() == par
+  expect (open(codec.base64_url(text)) is none) == (par is none)
+}

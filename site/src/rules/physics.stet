@@ -13,6 +13,10 @@ pub const ticks_per_slide = 1_000_000
 // A puck that skims the bend can bounce almost without end, so after this many everything stops.
 const most_impacts = 2000
 
+// Pucks that would only just touch in passing miss. This is enough that rounding can't make it a
+// hit, and any more would break links that rely on a thin one.
+const graze_margin = 1e-9
+
 pub type Tick = Int where 0 <= it < ticks_per_slide
 pub data Puck { key person: Person, position: Vector, velocity: Vector = Vector {} }
 pub type Obstacle = neighbor(Person) | wall(Wall)
@@ -155,6 +159,7 @@ fn Puck.time_to_meet(self, other: Puck) -> F64? {
     @position - other.position,
     @velocity - other.velocity,
     2.0 * street.puck_radius,
+    margin: graze_margin,
   )
 }
 

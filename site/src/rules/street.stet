@@ -12,13 +12,16 @@ pub const mouth: F64 = (circle_radius * circle_radius - road_half_width * road_h
 
 pub type Wall = bend | left_corner | right_corner | left_curb | right_curb | barrier
 
-// When a point that starts at `offset` from something will come within `reach` of it.
-pub fn time_to_meet(offset: Vector, velocity: Vector, reach: F64) -> F64? {
+// When a point that starts at `offset` from something will come within `reach` of it. It misses
+// unless its path goes more than `margin` inside that.
+pub fn time_to_meet(offset: Vector, velocity: Vector, reach: F64, margin: F64 = 0.0) -> F64? {
   closing = -offset.dot(velocity)
   if closing <= 0.0 { return none }
   gap = offset.dot(offset) - reach * reach
   discriminant = closing * closing - velocity.dot(velocity) * gap
-  if discriminant <= 0.0 { return none }
+
+  // The discriminant is speed² × (reach² − closest²), where `closest` is how near the path comes.
+  if discriminant <= velocity.dot(velocity) * margin * (2.0 * reach - margin) { return none }
   gap / (closing + discriminant.sqrt())
 }
 
