@@ -1,10 +1,10 @@
 // What's in view, without scrolling, in a window that's wider than it is tall.
 import json
-import test_tabs { BrowserTab, css, open_blank_tab, wait }
+import test_tabs { BoundingBox, BrowserTab, css, open_blank_tab, wait }
 
 import ./making { caption }
 import ./playing { aim_of, shoot, shoot_as_shown, verdict }
-import ./rules/building { fullest, the_rattle }
+import ./rules/building { drafted, fullest, put, the_rattle }
 import ./rules/draft { Draft }
 import ./rules/link
 import ./rules/people { Person }
@@ -285,4 +285,44 @@ test "the fullest workshop fits any window, and its last field can be reached" {
   expect not screen.tab.overflows_horizontally(css("dialog, .mine a"))
   screen.tab.click(css(".mine button"))
   expect not screen.tab.overflows_horizontally(css("dialog.confirm"))
+}
+
+// The diagram, and each part that it scrolls in, has room for three rows, or all if it has fewer.
+fn Screen.expect_room_for_rows(self) {
+  rows = @tab.bounding_boxes(css(".vine li"))
+  needed = F64(min(rows.size, 3)) * rows[0].height
+  for part in @tab.bounding_boxes(css("main, .side, .vine")) { expect part.height >= needed }
+  expect not @tab.overflows_horizontally(css("html, main, .side, .vine"))
+}
+
+// Scrolling stops on a whole pixel.
+fn Screen.expect_row_in_reach(self, number: Int) {
+  step = css(".vine li:nth-child({number}) .step")
+  @tab.focus(step)
+  row = @tab.bounding_box(step)
+  whole = BoundingBox { x: 0.0, y: 0.0, width: F64(@width), height: F64(@height) }
+  for part in @tab.bounding_boxes(css("main, .side, .vine")) + [whole] {
+    expect part.y - 1.0 < row.y and row.y + row.height < part.y + part.height + 1.0
+  }
+}
+
+test "a long story and a refusal leave room for the diagram on a tablet" {
+  set_time_limit(120s)
+  var draft =
+    drafted([put(:ada, 0, 244), put(:grandma, 0, 180), put(:ben, 150, 0), :add_to_order(:ben)])
+  draft.set_title("THE DAY THAT GUS BROUGHT THE MOWER HOME")
+  draft.set_story(
+    "GUS HAS BOUGHT A MOWER, AND THE WHOLE STREET IS WATCHING FROM BEHIND THE CURTAINS. ADA MUST "
+      + "HEAR OF IT FIRST, AND THEN BEN, BUT CLEO HAS ONLY JUST PAID OFF HER OWN, SO PLEASE KEEP "
+      + "HER OUT OF IT ALL."
+  )
+
+  var screen = open_saved(draft, "/?try=1")
+  screen.resize(1024, each(768, 1366))
+  shoot(screen.tab, 0.0, 100)
+  screen.tab.tap("Make this the goal")
+  screen.expect_wholly_shown("[role=alert]#reason")
+  expect screen.tab.count(css(".vine li")) == 18
+  screen.expect_room_for_rows()
+  for number in 1..=18 { screen.expect_row_in_reach(number) }
 }
