@@ -287,21 +287,25 @@ test "the fullest workshop fits any window, and its last field can be reached" {
   expect not screen.tab.overflows_horizontally(css("dialog.confirm"))
 }
 
-// The diagram, and each part that it scrolls in, has room for three rows, or all if it has fewer.
+// The diagram, and each part that it scrolls in. In a short window, `.side` has no box.
+fn Screen.scrolling_parts(self) -> List<BoundingBox> {
+  @tab.bounding_boxes(css(if @height > 504 { "main, .side, .vine" } else { "main, .vine" }))
+}
+
 fn Screen.expect_room_for_rows(self) {
   rows = @tab.bounding_boxes(css(".vine li"))
   needed = F64(min(rows.size, 3)) * rows[0].height
-  for part in @tab.bounding_boxes(css("main, .side, .vine")) { expect part.height >= needed }
-  expect not @tab.overflows_horizontally(css("html, main, .side, .vine"))
+  for part in @scrolling_parts() { expect part.height >= needed }
+  expect not @tab.overflows_horizontally(css("html, main, .shot, .vine"))
 }
 
-// Scrolling stops on a whole pixel.
+// The browser scrolls when the focus moves, and stops on a whole pixel.
 fn Screen.expect_row_in_reach(self, number: Int) {
   step = css(".vine li:nth-child({number}) .step")
-  @tab.focus(step)
+  for target in ["Edit", step] { @tab.focus(target) }
   row = @tab.bounding_box(step)
   whole = BoundingBox { x: 0.0, y: 0.0, width: F64(@width), height: F64(@height) }
-  for part in @tab.bounding_boxes(css("main, .side, .vine")) + [whole] {
+  for part in @scrolling_parts() + [whole] {
     expect part.y - 1.0 < row.y and row.y + row.height < part.y + part.height + 1.0
   }
 }
@@ -325,4 +329,33 @@ test "a long story and a refusal leave room for the diagram on a tablet" {
   expect screen.tab.count(css(".vine li")) == 18
   screen.expect_room_for_rows()
   for number in 1..=18 { screen.expect_row_in_reach(number) }
+}
+
+test "the diagram has room for three rows in any window, whatever is above it" {
+  set_time_limit(240s)
+
+  // Ada turns eight times at 85%, and nine at 95%. So these are left open, won and lost, and only
+  // the win's chain would fit in a goal.
+  (order, power, word) = each(
+    (List.filled(1, Person.ben), 95, "🌿"),
+    (List.filled(8, Person.ada), 85, "W"),
+    (List.filled(4, Person.ben), 95, "WWWWWWWWWWWWWWWWWWW "),
+  )
+
+  var draft = fullest(order, word)
+  for change in [put(:ada, 0, 244), put(:grandma, 0, 180)] { draft.apply(change) }
+  var screen = open_saved(draft, "/?try=1")
+  screen.expect_diagram_in_any_window()
+  shoot(screen.tab, 0.0, power)
+  if power == 95 { screen.tab.tap("Make this the goal") }
+  expect screen.tab.count(css(if power == 95 { "#reason" } else { ".sharing" })) == 1
+  screen.expect_diagram_in_any_window()
+}
+
+fn Screen.expect_diagram_in_any_window(edit self) {
+  for (width, height) in wide_windows + upright_windows + [(921, 922), (1024, 1366)] {
+    @resize(width, height)
+    @expect_room_for_rows()
+    for number in [1, @tab.count(css(".vine li"))] { @expect_row_in_reach(number) }
+  }
 }
