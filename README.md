@@ -22,7 +22,9 @@ puzzle has its own address, such as `?street=42`. The front page opens your firs
 and takes its address.
 
 In any window from 320 pixels wide, each row of the diagram can be read in full beside its branch.
-Where room is short, the picture narrows and the words keep their size.
+Where room is short, the picture narrows and the words keep their size. Whatever the words, goal,
+refusal or verdict, the diagram has room for three whole rows at once, or all if it has fewer. You
+may have to scroll to it, and to its other rows.
 
 In any window that's wider than it is tall, from 640 by 360 up, a puzzle opens with the whole
 street, the order and Shoot in view, and its verdict comes into view beside the street. The street
@@ -214,7 +216,8 @@ ask for someone and spare them, which is checked as each goal is made.
   with the proved rules. After every event in a page test, the attempt has to be at the chosen
   puzzle, the address has to lead there, and the moment on show has to be within the attempt
   (game.stet).
-- That every row of the diagram can be read, with two to nine people in it, in six windows.
+- That every row of the diagram can be read, with two to nine people in it, in six windows. That it
+  has room for three rows under the longest words and goals, in 21.
 - That the street fits in windows of many shapes, and comes into view when a key aims. What's in
   view as a puzzle opens and ends, in wide windows of 16 shapes.
 - The workshop, by mouse, finger and keys alone. Saving, listing and deleting puzzles, with damaged

@@ -1,5 +1,6 @@
 .game {
   --board-size: clamp(26rem, min(100dvh - 5.5rem, 100vw - 31rem), max(62rem, 60dvh));
+  --row-height: 42px;
   width: fit-content;
   margin-inline: auto;
   padding: 0 1.25rem 1rem;
@@ -15,7 +16,8 @@ main {
     "stage brief" auto
     "stage side" minmax(0, 1fr) / var(--board-size) 27rem;
   gap: 0.75rem 1.5rem;
-  height: max(var(--board-size), 38rem);
+  min-height: max(var(--board-size), 38rem);
+  max-height: calc(100dvh - 5.5rem);
 }
 
 .brief { grid-area: brief }
@@ -39,7 +41,14 @@ main {
   pointer-events: none;
 }
 
-.side { grid-area: side; display: flex; flex-direction: column; gap: 0.75rem }
+.side {
+  grid-area: side;
+  display: flex;
+  flex-direction: column;
+  gap: 0.75rem;
+  overflow-y: auto;
+  scrollbar-width: thin;
+}
 
 .panel {
   padding: 0.75rem 1rem;
@@ -50,7 +59,16 @@ main {
 
 /* The controls and the verdict take turns here, and the diagram below shouldn't jump. */
 .shot { display: grid; flex: none; align-items: center; min-height: 8.5rem }
-.story-so-far { display: flex; flex: 1; flex-direction: column; gap: 0.27rem; min-height: 0 }
+
+/* The diagram gives way until it's down to its heading and three rows, and then the side scrolls. */
+.story-so-far {
+  display: flex;
+  flex: 1 1 auto;
+  flex-direction: column;
+  gap: 0.27rem;
+  min-height: calc(4.75rem + 3 * var(--row-height));
+}
+
 .story-heading { display: flex; align-items: center; gap: 0.25rem }
 .story-heading :global(input) { width: 7rem; min-width: 0 }
 h3 { margin: 0 auto 0 0; font: 700 1.05rem var(--font-heading) }
@@ -59,7 +77,7 @@ h3 { margin: 0 auto 0 0; font: 700 1.05rem var(--font-heading) }
   .game { width: auto; max-width: 40rem; padding-inline: 0.5rem }
   header { height: 3.25rem }
   h1 { font-size: clamp(1rem, 5.4vw, 1.4rem); white-space: normal }
-  main { grid-template: "brief" "stage" "side" / minmax(0, 1fr); height: auto }
+  main { grid-template: "brief" "stage" "side" / minmax(0, 1fr); min-height: 0; max-height: none }
   .panel { padding-inline: 0.6rem }
 }
 
@@ -76,6 +94,8 @@ h3 { margin: 0 auto 0 0; font: 700 1.05rem var(--font-heading) }
       "stage side" 1fr / min(100dvh - 4rem, 100% - 18rem, 58%) minmax(0, 1fr);
     gap: 0.5rem;
     height: calc(100dvh - 3.25rem);
+    min-height: 0;
+    max-height: none;
     padding: 0 0.5rem 0.5rem;
     overflow-y: auto;
     scrollbar-width: thin;
@@ -85,9 +105,9 @@ h3 { margin: 0 auto 0 0; font: 700 1.05rem var(--font-heading) }
   .brief :global(.story) { max-height: calc(100dvh - 25rem); overflow-y: auto } /* A player’s can be long. */
   .stage { position: sticky; top: 0 }
   .stage :global(.board) { box-shadow: none } /* It would be cut off. */
-  .side { gap: 0.5rem }
+  .side { gap: 0.5rem; overflow-y: visible }
   .panel { padding: 0.5rem 0.6rem }
-  .story-so-far { flex-basis: auto; min-height: auto }
+  .story-so-far { min-height: auto }
 }
 
 /* If it's short too, the story goes below the controls. */

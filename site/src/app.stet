@@ -45,11 +45,11 @@ view Page() {
   var is_picking = false
   var is_reading_help = false
 
-  // In a small wide window, the player may have scrolled down to the story or the diagram.
+  // In a wide window, the player may have scrolled down to the story or the diagram.
   task show_new_puzzle_or_verdict {
     restart on game.visit, game.report
 
-    Window.scroll("play", 0, 0)
+    for id in ["play", "side"] { Window.scroll(id, 0, 0) }
   }
 
   <div class="game" on.keydown={keys.press(event)}>
@@ -103,7 +103,7 @@ view Play() {
         <p class="prompt">"Drag back from Gus, and let go"</p>
       }
     </div>
-    <div class="side">
+    <div id="side" class="side">
       <section class="panel shot" aria-label="Your shot">
         if game.report is some(report) { <Verdict report={report}/> } else { <Controls/> }
       </section>

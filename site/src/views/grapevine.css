@@ -1,10 +1,10 @@
-.vine { display: flex; align-items: start; min-height: 0; overflow: auto }
+.vine { display: flex; align-items: start; min-height: var(--row-height); overflow: auto }
 
 /* The words take all the width that they need, and the picture gives way. */
 .picture { flex: 0 1 auto; min-width: 0 }
 .picture svg { overflow: visible }
 ol { flex: 1 0 auto; margin: 0; padding: 0; list-style: none }
-li { height: 42px; margin: 0 }
+li { height: var(--row-height); margin: 0 }
 
 .step {
   display: grid;
