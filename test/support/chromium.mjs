@@ -99,6 +99,10 @@ class Tab {
     await this.untilShown("main")
   }
 
+  resize(width, height) {
+    return this.send("Emulation.setDeviceMetricsOverride", { width, height, deviceScaleFactor: 1, mobile: false })
+  }
+
   texts(selector) {
     return this.run(selector =>
       [...document.querySelectorAll(selector)].map(it => it.textContent), selector)
