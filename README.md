@@ -32,6 +32,10 @@ takes up more than half of the height. In a small one, it stays put while the co
 scrolls, and in a short one the story goes below the controls. A story that would push Shoot out of
 view scrolls by itself. An upright phone has everything in one column.
 
+All of that holds whether or not scroll bars take up room, and with the browser's font from 16 to 24
+pixels. Text follows that font, and the smallest windows grow in proportion: at 24, they're 480 wide
+and 960 by 540. In all of these windows, the page never scrolls sideways.
+
 ## The rules
 
 - Colors change only when two pucks collide. A green puck turns whoever it touches.
@@ -225,6 +229,7 @@ ask for someone and spare them, which is checked as each goal is made.
   they first were.
 - "Make this the goal", by mouse, finger and keys alone, and that random chains give links that win.
 - That the workshop, and a player's puzzle with the longest words and goal, fit the same windows.
+- That the screens fit with fonts of 16, 19, 20 and 24 pixels, and with both kinds of scroll bar.
 - That no note is played while Sound is off, and which notes a win plays while it's on.
 
 Nothing checks how the notes sound, or how the animations look.
@@ -235,6 +240,9 @@ site/src/rules has no vars or views. A shot is worked out in full there, as a li
 then a list of changes. game.stet moves a clock through the result, and site/src/views draws it. A
 puck has no color of its own, since that's read from the list of changes. workshop.stet makes edits
 to a puzzle on shelf.stet, which saves them, and library.stet works out what an address leads to.
+
+A page test can't set the browser's font, its scroll bars or forced colors, or refuse a read. So
+scripts in test/ try those on the built site, in Chromium, which is found on PATH or by CHROME_PATH.
 
 The page uses Stet's look, icons, dialog, tooltips, shortcuts and extra/sortable. It leaves these:
 

@@ -121,8 +121,12 @@ test("numbered puzzles fit any window, at any font and with either scroll bar", 
     await expectFitEverywhere(tab, opening)
   }
 
-  // This loses, with all nine people in the diagram.
+  // This puts all nine people in the diagram.
   await shoot(tab, 68, 100)
+  await expectFitEverywhere(tab, ".board")
+  await tab.click("Start over")
+  await shoot(tab, 12, 100)
+  await tab.untilShown(".verdict", "Out of order")
   await expectFitEverywhere(tab, ending)
   await tab.click("How to play")
   await expectFitEverywhere(tab, "")

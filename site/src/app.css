@@ -1,6 +1,6 @@
 .game {
   --board-size: clamp(26rem, min(100dvh - 5.5rem, 100vw - 31rem), max(62rem, 60dvh));
-  --row-height: 42px;
+  --row-height: 2.625rem;
   width: fit-content;
   margin-inline: auto;
   padding: 0 1.25rem 1rem;
@@ -73,7 +73,8 @@ main {
 .story-heading :global(input) { width: 7rem; min-width: 0 }
 h3 { margin: 0 auto 0 0; font: 700 1.05rem var(--font-heading) }
 
-@media (max-width: 920px) {
+/* The layout is sized by the player’s font, so the windows at which it changes are too. */
+@media (max-width: 57.5em) {
   .game { width: auto; max-width: 40rem; padding-inline: 0.5rem }
   header { height: 3.25rem }
   h1 { font-size: clamp(1rem, 5.4vw, 1.4rem); white-space: normal }
@@ -83,7 +84,7 @@ h3 { margin: 0 auto 0 0; font: 700 1.05rem var(--font-heading) }
 
 /* In a small wide window, the street stays put while the column beside it scrolls. The page itself
    doesn't scroll, since Back or a reload would then open a puzzle part of the way down. */
-@media (orientation: landscape) and (min-width: 640px) and ((max-width: 992px) or (max-height: 691px)) {
+@media (orientation: landscape) and (min-width: 40em) and ((max-width: 62em) or (height < 43.25em)) {
   .game { width: auto; max-width: calc(100dvh + 25rem); padding: 0 }
   header { height: 3.25rem; padding-inline: 0.5rem }
   h1 { font-size: 1.4rem }
@@ -111,7 +112,7 @@ h3 { margin: 0 auto 0 0; font: 700 1.05rem var(--font-heading) }
 }
 
 /* If it's short too, the story goes below the controls. */
-@media (orientation: landscape) and (min-width: 640px) and (max-height: 504px) {
+@media (orientation: landscape) and (min-width: 40em) and (max-height: 31.5em) {
   main { grid-template-areas: none; grid-template-rows: repeat(5, max-content) 1fr; row-gap: 0 }
   .brief, .side { display: contents }
   .stage { grid-area: 1 / 1 / -1 }

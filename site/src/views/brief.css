@@ -20,7 +20,9 @@ h2.long { font-size: 1.2rem }
 ol, ul { display: flex; min-width: 0; margin: 0; padding: 0; list-style: none }
 ul { padding-inline-start: 1.25rem; border-inline-start: 1px solid var(--border) }
 li { position: relative; display: grid; justify-items: center; margin: 0; font-size: 0.8rem; font-weight: 600 }
-ol li { flex: 0 1 4.25rem; width: 4.25rem; min-width: calc(var(--portrait-size, 2.5rem) + 0.25rem) }
+
+/* Seven have to fit the narrowest window, beside a scroll bar. */
+ol li { flex: 0 1 4.25rem; width: 4.25rem; min-width: var(--portrait-size, 2.5rem) }
 
 ol li + li::before {
   content: "›";
@@ -32,7 +34,7 @@ ol li + li::before {
 
 .mark {
   position: absolute;
-  inset: -0.25rem auto auto calc(50% + 0.35rem);
+  inset: -0.25rem auto auto min(50% + 0.35rem, 100% - 1.15rem);
   display: grid;
   place-items: center;
   width: 1.15rem;
@@ -55,17 +57,16 @@ ul .mark { background: var(--alarm); color: white }
 .crowded ul { padding-inline-start: 0.25rem }
 .crowded li { flex: 0 1 4.25rem; grid-template-columns: minmax(0, 1fr); align-content: start; width: 4.25rem; min-width: 0 }
 .crowded li :global(.portrait) { max-width: 100% }
-.crowded .mark { inset-inline-start: min(50% + 0.35rem, 100% - 1.15rem) }
 .crowded .who { line-height: 1.15; text-align: center }
 
-@media (max-width: 920px), (max-height: 504px) {
+@media (max-width: 57.5em), (max-height: 31.5em) {
   h2 { font-size: 1.3rem }
   h2.long { font-size: 1rem }
   .story { font-size: 0.875rem }
   .crowded .who { font-size: 0.68rem }
 }
 
-@media (max-width: 360px) {
+@media (max-width: 22.5em) {
   .goal { gap: 0.25rem }
   .goal:not(.crowded) ul { flex: none; padding-inline-start: 0.25rem }
 }

@@ -1,7 +1,7 @@
 .vine { display: flex; align-items: start; min-height: var(--row-height); overflow: auto }
 
 /* The words take all the width that they need, and the picture gives way. */
-.picture { flex: 0 1 auto; min-width: 0 }
+.picture { flex: 0 1 auto; min-width: 0; font-size: 1rem }
 .picture svg { overflow: visible }
 ol { flex: 1 0 auto; margin: 0; padding: 0; list-style: none }
 li { height: var(--row-height); margin: 0 }

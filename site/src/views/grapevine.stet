@@ -10,6 +10,9 @@ import ./face { Face, mood_name }
 const row_height = 42
 const face_radius = 16
 
+// The picture is drawn for a font of 16 pixels, and grows with a larger one, as its words do.
+fn in_ems(length: Int) -> Text { "{F64(length) / 16.0}em" }
+
 fn lane_width(diagram: Diagram) -> Int { (170 / diagram.lanes.size).clamp(23, 48) }
 fn x_of(spot: Spot, spacing: Int) -> Int { face_radius + 4 + spot.lane * spacing }
 fn y_of(spot: Spot) -> Int { spot.row * row_height + row_height / 2 }
@@ -61,7 +64,7 @@ view Branches(diagram: Diagram) {
   live width = (diagram.lanes.size - 1) * @spacing + 2 * (face_radius + 4)
   live height = (diagram.branches.size + 1) * row_height
 
-  <svg class="picture" width={@width} height={@height} aria-hidden="true">
+  <svg class="picture" width={in_ems(@width)} height={in_ems(@height)} aria-hidden="true">
     for tip in ["green", "tempted", "content"] {
       <marker
         id="tip-{tip}"
@@ -120,7 +123,7 @@ view Branches(diagram: Diagram) {
 view Node(person: Person, mood: Mood, spot: Spot, spacing: Int, width: Int) {
   live top = spot.row * row_height
 
-  <svg y={@top} height={row_height} viewBox="0 {@top} {width} {row_height}">
+  <svg y={in_ems(@top)} height={in_ems(row_height)} viewBox="0 {@top} {width} {row_height}">
     <g
       class="node row-{spot.row}"
       transform="translate({x_of(spot, spacing)} {y_of(spot)}) scale(0.6)"

@@ -6,6 +6,6 @@ ul { --portrait-size: 3rem; display: grid; gap: 0.9rem; margin: 0; padding: 0; l
 li { display: flex; align-items: center; gap: 0.9rem; margin: 0 }
 p { margin: 1rem 0 0; color: var(--muted-foreground) }
 
-@media (max-width: 640px) {
+@media (max-width: 40em) {
   .halves { grid-template-columns: 1fr }
 }
