@@ -21,6 +21,7 @@ main {
 }
 
 .brief { grid-area: brief }
+.brief :global(.story) { max-height: calc(100dvh - 36rem); overflow-y: auto } /* A player’s can be long. */
 
 /* The street has to fit the window, since a finger on it aims and can't scroll. */
 .stage { grid-area: stage; position: relative; place-self: start center; width: min(100%, 100svh - 1rem) }
@@ -79,6 +80,7 @@ h3 { margin: 0 auto 0 0; font: 700 1.05rem var(--font-heading) }
   header { height: 3.25rem }
   h1 { font-size: clamp(1rem, 5.4vw, 1.4rem); white-space: normal }
   main { grid-template: "brief" "stage" "side" / minmax(0, 1fr); min-height: 0; max-height: none }
+  .brief :global(.story) { max-height: none }
   .panel { padding-inline: 0.6rem }
 }
 
@@ -103,7 +105,7 @@ h3 { margin: 0 auto 0 0; font: 700 1.05rem var(--font-heading) }
   }
 
   .brief { --portrait-size: 2rem }
-  .brief :global(.story) { max-height: calc(100dvh - 25rem); overflow-y: auto } /* A player’s can be long. */
+  .brief :global(.story) { max-height: calc(100dvh - 25rem) }
   .stage { position: sticky; top: 0 }
   .stage :global(.board) { box-shadow: none } /* It would be cut off. */
   .side { gap: 0.5rem; overflow-y: visible }

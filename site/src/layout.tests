@@ -337,7 +337,7 @@ test "the diagram has room for three rows in any window, whatever is above it" {
   // Ada turns eight times at 85%, and nine at 95%. So these are left open, won and lost, and only
   // the win's chain would fit in a goal.
   (order, power, word) = each(
-    (List.filled(1, Person.ben), 95, "🌿"),
+    (List.filled(1, Person.ben), 95, "Ǆ".repeat(11) + " "),
     (List.filled(8, Person.ada), 85, "W"),
     (List.filled(4, Person.ben), 95, "WWWWWWWWWWWWWWWWWWW "),
   )
