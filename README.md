@@ -36,6 +36,9 @@ All of that holds whether or not scroll bars take up room, and with the browser'
 pixels. Text follows that font, and the smallest windows grow in proportion: at 24, they're 480 wide
 and 960 by 540. In all of these windows, the page never scrolls sideways.
 
+An earned star is solid, and any other is an outline, in every theme. With the system's forced
+colors, the open puzzle's name in the picker looks like the others, and a border marks it.
+
 ## The rules
 
 - Colors change only when two pucks collide. A green puck turns whoever it touches.
@@ -136,6 +139,7 @@ These must always hold:
 
 - A saved puzzle is only ever changed by your edits to what you were shown of it, your wins, or your
   deleting it. Nothing replaces or erases one that the page hasn't read.
+- The stars that you see are the stars that you earned.
 - Every link that the workshop gives opens exactly the puzzle that was built.
 - Every shared puzzle that opens can be won at its par, by following the light bulb.
 - Every numbered puzzle keeps its address, layout, goal, par and stars, and the light bulb wins it.
@@ -230,6 +234,8 @@ ask for someone and spare them, which is checked as each goal is made.
 - "Make this the goal", by mouse, finger and keys alone, and that random chains give links that win.
 - That the workshop, and a player's puzzle with the longest words and goal, fit the same windows.
 - That the screens fit with fonts of 16, 19, 20 and 24 pixels, and with both kinds of scroll bar.
+- That only earned stars are solid, and that words keep their contrast in forced colors, which are
+  emulated.
 - That no note is played while Sound is off, and which notes a win plays while it's on.
 
 Nothing checks how the notes sound, or how the animations look.

@@ -44,3 +44,9 @@ h3 { margin: 0; font: 700 1.25rem var(--font-heading) }
 .mine b { overflow-wrap: anywhere }
 .mine button { position: absolute; inset: 0 0 auto auto }
 .mine small, .none-yet { margin: 0; color: var(--muted-foreground) }
+
+/* The look would fill the open puzzle with the highlight. Here a border marks it, as it does otherwise. */
+@media (forced-colors: active) {
+  a { border-color: Canvas }
+  a[aria-current] { border-color: Highlight; background: none; forced-color-adjust: auto }
+}

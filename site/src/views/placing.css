@@ -22,3 +22,8 @@ label { gap: 0.1rem; font-size: 0.8rem }
 input { width: 100%; min-width: 0; font-size: 1rem }
 form button { align-self: end }
 .hint { margin: 0; color: var(--muted-foreground); font-size: 0.8rem }
+
+/* The look fills the chosen neighbor with the highlight, which has its own color for text. */
+@media (forced-colors: active) {
+  small { color: inherit }
+}

@@ -4,10 +4,12 @@ h3 { margin: 0; color: light-dark(#b3301f, #ff9a8a); font: 700 1.35rem/1.2 var(-
 .won h3 { color: var(--primary-text) }
 p { margin: 0 0 0.2rem }
 
-.stars { display: inline-flex; gap: 2px; color: var(--border) }
+/* Only an earned star is solid, since a theme may make them all one color. */
+.stars { display: inline-flex; gap: 2px; color: var(--input) }
 .stars span { display: flex }
-.stars :global(svg) { width: var(--star-size, 1rem); height: var(--star-size, 1rem); fill: currentColor }
+.stars :global(svg) { width: var(--star-size, 1rem); height: var(--star-size, 1rem) }
 .earned { color: var(--gold) }
+.earned :global(svg) { fill: currentColor }
 
 @media (prefers-reduced-motion: no-preference) {
   .verdict .earned { animation: pop 0.45s backwards }
