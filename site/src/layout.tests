@@ -359,3 +359,18 @@ fn Screen.expect_diagram_in_any_window(edit self) {
     for number in [1, @tab.count(css(".vine li"))] { @expect_row_in_reach(number) }
   }
 }
+
+test "a verdict comes into view on a tablet that was scrolled to the diagram" {
+  set_time_limit(120s)
+  var screen = open_saved(fullest([:ada], "W"), "/?try=1")
+  screen.resize(1024, 700)
+  screen.tab.set_frame_rate(10)
+  screen.tab.type("Power", "10")
+  screen.tab.click("Shoot")
+  screen.tab.scroll_by(css(".shots-left"), 0.0, 2000.0)
+  top = screen.tab.bounding_box(css(".side")).y
+  expect screen.tab.bounding_box(css(".shot")).y < top
+  wait(4s)
+  expect screen.tab.bounding_box(css(".shot")).y == top
+  screen.expect_ending()
+}
