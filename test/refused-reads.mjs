@@ -4,16 +4,9 @@ import assert from "node:assert/strict"
 import { test } from "node:test"
 
 import { inBrowser } from "./support/chromium.mjs"
-import { build, shoot } from "./support/playing.mjs"
+import { build, shoot, theLine } from "./support/playing.mjs"
 
 const notice = "Your puzzles couldn’t be read"
-
-const theLine = {
-  title: "Precious",
-  places: { Ada: [0, 100], Ben: [0, -100], Cleo: [150, 0] },
-  order: ["Ada", "Ben"],
-  spared: ["Cleo"],
-}
 
 async function openFaultyTab(openTab) {
   const tab = await openTab()
@@ -21,8 +14,8 @@ async function openFaultyTab(openTab) {
     for (const [owner, call] of [[IDBFactory, "open"], [IDBDatabase, "transaction"]]) {
       const real = owner.prototype[call]
       owner.prototype[call] = function (...values) {
-        if (sessionStorage.refused !== call) return real.apply(this, values)
-        delete sessionStorage.refused
+        if (![call, "everything"].includes(sessionStorage.refused)) return real.apply(this, values)
+        if (sessionStorage.refused === call) delete sessionStorage.refused
         throw new DOMException("Refused by the test", "UnknownError")
       }
     }
@@ -30,8 +23,10 @@ async function openFaultyTab(openTab) {
   return tab
 }
 
-// This outlasts a reload.
+// These outlast a reload.
 const refuseNext = (tab, call) => tab.run(call => { sessionStorage.refused = call }, call)
+const refuseEverything = tab => refuseNext(tab, "everything")
+const allowEverything = tab => tab.run(() => { delete sessionStorage.refused })
 
 // The page objects to being closed until its changes are on disk.
 const untilSaved = tab =>
@@ -45,7 +40,7 @@ async function linkIn(tab) {
 // Leaves the workshop open, and gives the puzzle's link.
 async function winTheLine(tab) {
   await tab.visit("/?workshop=1")
-  await build(tab, theLine)
+  await build(tab, { ...theLine, title: "Precious" })
   await tab.click("Try it")
   await shoot(tab, 0, 30)
   await tab.click("Edit")
@@ -102,6 +97,26 @@ test("the workshop and a trial each wait at their own address until a read works
   }
 }))
 
+test("a new puzzle waits until a read works, and then opens empty", () => inBrowser(async openTab => {
+  const tab = await openFaultyTab(openTab)
+  await tab.visit("/?puzzle=1")
+  await refuseEverything(tab)
+  await tab.visit("/")
+  await tab.click("Puzzles")
+  await tab.click("Make a puzzle")
+  await tab.untilShown("main h2", notice)
+  const address = await tab.run(() => location.search)
+  assert.match(address, /^\?workshop=/)
+  await allowEverything(tab)
+  await tab.click("Try again")
+  await tab.untilShown(".caption", "Workshop · Not won yet")
+  assert.deepEqual(await tab.texts(".board .name"), ["Gus"])
+  assert.equal(await tab.run(() => location.search), address)
+  await tab.click("Puzzles")
+  await tab.untilShown(".none-yet")
+  assert.deepEqual(await tab.texts(".mine li"), [])
+}))
+
 test("numbered puzzles and links play without my puzzles", () => inBrowser(async openTab => {
   const tab = await openFaultyTab(openTab)
   for (const address of ["?puzzle=1", new URL(await winTheLine(tab)).search]) {
@@ -119,6 +134,7 @@ test("a tab that couldn't read another's edit doesn't undo it or delete it", () 
   const [tab, other] = [await openFaultyTab(openTab), await openTab()]
   await winTheLine(tab)
   await other.visit("/?workshop=1")
+  await tab.click("Devat home")
   await tab.click("Puzzles")
   await tab.click("Delete Precious")
   await tab.untilShown("dialog.confirm[open]")
@@ -136,6 +152,7 @@ test("a tab that couldn't read another's edit doesn't undo it or delete it", () 
   await other.type("Title", "Third")
   await tab.click("Try again")
   await tab.type("Story", "x")
+  assert.deepEqual(await tab.texts(".neighbor[aria-pressed=true] b"), ["Dev"])
   await tab.click("Puzzles")
   await tab.untilShown(".mine b", "Third")
   assert.deepEqual(await listedAfterReload(tab), ["Third", "Not won yet", "Dearer", "Par 1"])

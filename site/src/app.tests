@@ -1,5 +1,6 @@
 import test_tabs { css, open_tab, wait }
 
+import ./making { open_workshop, type_place }
 import ./playing { aim_of, greens, place_of, shoot }
 
 with test_tabs
@@ -11,6 +12,30 @@ test "the first puzzle opens with only Gus and his lawn green" {
   expect tab.attribute(css(".puck-ada"), "transform") == "translate(-50 120)"
   expect tab.count(css(".puck .mood-green")) == 1 and tab.count(css(".puck-gus .mood-green")) == 1
   expect tab.count(css(".lush")) == 1 and tab.count(css(".lawn-gus.lush")) == 1
+}
+
+test "a newcomer is told how to shoot before each first shot, until a puzzle is won" {
+  set_time_limit(120s)
+  prompt = "Drag back from Gus, and let go"
+  tab = open_tab("/")
+  expect tab.is_visible(prompt)
+  shoot(tab, 0.0, 5)
+  expect not tab.is_visible(prompt)
+  tab.click("Start over")
+  expect tab.is_visible(prompt)
+  shoot(tab, -15.0, 30)
+  tab.click("Try again")
+  expect not tab.is_visible(prompt)
+  tab.visit("/?puzzle=2")
+  expect not tab.is_visible(prompt)
+}
+
+test "a new workshop says how to begin, until someone is placed" {
+  prompt = "Drag a neighbor onto the street"
+  tab = open_workshop()
+  expect tab.is_visible(prompt)
+  type_place(tab, :ada, "0", "100")
+  expect not tab.is_visible(prompt)
 }
 
 test "each house shows the number that settles its owner's ties" {

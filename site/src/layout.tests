@@ -257,13 +257,18 @@ test "a tap makes what happened the goal, and brings its link into view" {
   screen.expect_in_view([".caption", ".next-step button"])
 }
 
-test "the reason why a chain is refused comes into view" {
+test "the reason why a chain is refused comes into view, each time" {
   set_time_limit(120s)
   var screen = open_saved(the_rattle(), "/?try=1")
   (width, height) = each((320, 568), (640, 360))
   screen.resize(width, height)
   shoot(screen.tab, 0.0, 95)
   screen.tab.tap("Make this the goal")
+  screen.expect_wholly_shown("[role=alert]#reason")
+  screen.tab.scroll_by(css(".adopt"), 0.0, -2000.0)
+  reason = screen.tab.bounding_box(css("#reason"))
+  expect reason.y + reason.height > F64(height) + 1.0
+  screen.tab.press("enter")
   screen.expect_wholly_shown("[role=alert]#reason")
 }
 

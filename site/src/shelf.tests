@@ -68,7 +68,7 @@ test "a puzzle that's damaged in storage costs no other, and is kept until it's 
   tab = with_saved([("1", line_as_sent), ("2", broken)])
   expect my_puzzles(tab) == ["Damaged puzzle: Can’t be read", "My street: Par 2"]
   tab.visit("/?try=2")
-  expect tab.texts(css("h2")) == ["This puzzle is damaged"]
+  expect tab.texts(css("h2")) == ["This puzzle is damaged"] and tab.address() == "/?workshop=2"
   tab.visit("/?workshop=1")
   tab.type("Title", "Sound")
   expect tab.stored_file("green-with-envy-puzzles/2")?.text() == broken

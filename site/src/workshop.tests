@@ -7,7 +7,7 @@ import ./making {
   add_to_order, build_the_line, caption, link, my_puzzles, open_workshop, order, shoot_up, spared,
   type_place,
 }
-import ./playing { best, place_of, steps, verdict }
+import ./playing { best, place_of, shoot, steps, verdict }
 import ./rules/building { fullest, line_as_sent }
 
 with test_tabs
@@ -35,6 +35,19 @@ test "a trial has four shots and no hint or stars, and a win gives the link" {
   expect tab.is_visible("4 shots left")
   tab.click("Edit")
   expect link(tab) == sent and caption(tab) == "Workshop · Par 2"
+}
+
+test "a trial keeps four shots and no stars once it has a par" {
+  set_time_limit(120s)
+  tab = open_workshop()
+  build_the_line(tab)
+  tab.click("Try it")
+  expect caption(tab) == "Trying · Not won yet Edit"
+  shoot_up(tab, [30])
+  expect caption(tab) == "Trying · Par 1 Edit"
+  tab.reload()
+  for (degrees, power) in [(0.0, 5), (180.0, 5), (0.0, 5), (0.0, 30)] { shoot(tab, degrees, power) }
+  expect verdict(tab)[1] == "Solved in 4 shots. Par is 1." and tab.count(css(".stars")) == 0
 }
 
 test "a link follows a shorter win and new words, and a move withdraws it" {

@@ -1,5 +1,5 @@
 // Drives the built site in Chromium, for what a page test can't set: the browser's font size, its
-// scroll bars, forced colors, and storage that refuses to be read.
+// scroll bars, forced colors, storage or a clipboard that refuses, and a drag with the right button.
 import { spawn } from "node:child_process"
 import { once } from "node:events"
 import { mkdtemp, readFile, rm } from "node:fs/promises"

@@ -8,8 +8,15 @@ export async function shoot(tab, degrees, power) {
   await tab.untilShown("[aria-label=Replay]:enabled")
 }
 
+// 0° at 30% wins this.
+export const theLine = {
+  places: { Ada: [0, 100], Ben: [0, -100], Cleo: [150, 0] },
+  order: ["Ada", "Ben"],
+  spared: ["Cleo"],
+}
+
 // Builds a puzzle in the workshop that's open.
-export async function build(tab, { title, story = "", places, order, spared = [] }) {
+export async function build(tab, { title = "", story = "", places, order, spared = [] }) {
   for (const [name, [across, down]] of Object.entries(places)) {
     await tab.click(`${name}at home`)
     await tab.untilShown(`[aria-label="Add ${name}"]`)

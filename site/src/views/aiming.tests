@@ -50,6 +50,18 @@ test "Escape, or going back to the start, calls a drag off and restores the aim"
   expect not has_shot(tab) and aim_of(tab) == ["0.0°", "40%"]
 }
 
+test "a drag is called off when the window loses the focus" {
+  tab = open_tab("/?puzzle=1")
+  move_to(tab, 200.0, 100.0)
+  tab.pointer_down()
+  move_to(tab, 0.0, 100.0)
+  expect aim_of(tab) == ["90.0°", "100%"]
+  tab.hide()
+  tab.show()
+  tab.pointer_up()
+  expect not has_shot(tab) and aim_of(tab) == ["0.0°", "40%"]
+}
+
 test "a drag that begins while the pucks are moving does nothing" {
   tab = open_tab("/")
   tab.type("Power", "5")

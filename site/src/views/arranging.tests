@@ -1,6 +1,9 @@
-import test_tabs { BrowserTab, css, open_blank_tab }
+import test_tabs { BrowserTab, css, open_blank_tab, open_tab }
 
-import ../making { build_the_line, on_street, open_workshop, order, refusal, start_puzzle }
+import ../making {
+  build_the_line, caption, on_street, open_workshop, order, refusal, shoot_up, start_puzzle,
+  type_place,
+}
 import ../playing { place_of }
 
 with test_tabs
@@ -61,6 +64,32 @@ test "an unsteady click only chooses someone, and Escape calls off a drag" {
   tab.press("escape")
   tab.pointer_up()
   expect place_of(tab, "ben") == "translate(0 -100)"
+}
+
+fn carry_ben_aside(tab: BrowserTab) {
+  pick_up(tab, 0.0, -100.0)
+  tab.point_at(css(".board"), -100.0, -100.0)
+  expect place_of(tab, "ben") == "translate(-100 -100)"
+}
+
+test "a drag is called off when the window loses the focus, or another tab edits the street" {
+  set_time_limit(120s)
+  tab = open_workshop()
+  build_the_line(tab)
+  other = open_tab(tab.address())
+  tab.click("Try it")
+  shoot_up(tab, [30])
+  tab.click("Edit")
+  carry_ben_aside(tab)
+  tab.hide()
+  tab.show()
+  tab.pointer_up()
+  expect place_of(tab, "ben") == "translate(0 -100)" and caption(tab) == "Workshop · Par 1"
+  carry_ben_aside(tab)
+  type_place(other, :cleo, "151", "0")
+  tab.pointer_up()
+  expect place_of(tab, "ben") == "translate(0 -100)" and place_of(tab, "cleo") == "translate(151 0)"
+  expect caption(tab) == "Workshop · Not won yet"
 }
 
 test "a finger drags on the narrowest phone, and a second finger or an interruption drops nobody" {

@@ -26,6 +26,20 @@ test "an entry that breaks a rule is refused with the reason, and the goal stand
   expect order(tab).size == 7
 }
 
+test "only the latest reason shows, in the panel that it's about, until someone is chosen" {
+  set_time_limit(120s)
+  tab = open_workshop()
+  build_the_line(tab)
+  type_place(tab, :ada, "0", "271")
+  expect tab.texts(css("[aria-label='Who stands where'] [role=alert]"))
+    == ["That’s too far out. Neighbors stand at most 270 from the middle."]
+  tab.click("Spare Ada")
+  expect refusal(tab) == "Ada is in the order, and so can’t be spared."
+  expect tab.texts(css("[aria-label='The goal'] [role=alert]")) == [refusal(tab)]
+  tab.click(css("#choose-ben"))
+  expect refusal(tab) == ""
+}
+
 test "the order can be rearranged and shortened, and is marked on the street" {
   set_time_limit(120s)
   tab = open_workshop()
