@@ -245,7 +245,8 @@ Nothing checks how the notes sound, or how the animations look.
 site/src/rules has no vars or views. A shot is worked out in full there, as a list of collisions and
 then a list of changes. game.stet moves a clock through the result, and site/src/views draws it. A
 puck has no color of its own, since that's read from the list of changes. workshop.stet makes edits
-to a puzzle on shelf.stet, which saves them, and library.stet works out what an address leads to.
+to a puzzle on shelf.stet, which saves them. stars.stet keeps the stars, and addresses.stet works out
+what an address leads to.
 
 A page test can't set the browser's font, its scroll bars or forced colors, or refuse a read. So
 scripts in test/ try those on the built site, in Chromium, which is found on PATH or by CHROME_PATH.

@@ -4,11 +4,11 @@ import widgets/tooltips
 
 import ./game
 import ./keys
-import ./library
 import ./rules/draft { Draft }
 import ./shelf
 import ./sound
 import ./speaker { Oscillators, Speaker }
+import ./stars
 import ./views/board { Board, DraftBoard }
 import ./views/brief { Brief }
 import ./views/controls { Controls }
@@ -23,8 +23,8 @@ import ./workshop
 
 // Only a shot saves stars, and nothing else on the page can overwrite them. The player's own
 // puzzles are kept as files, which are apart from the stars.
-claim never uses library.save_stars except [game.shoot]
-claim never uses Storage.set except [library.save_stars, sound.toggle, Storage.set_file]
+claim never uses stars.save except [game.shoot]
+claim never uses Storage.set except [stars.save, sound.toggle, Storage.set_file]
 
 // Only a shot sets a par, or making what happened the goal.
 claim never uses shelf.record_win except [game.shoot]
@@ -99,7 +99,7 @@ view Play() {
     <section class="brief"><Brief/></section>
     <div class="stage">
       <Board/>
-      if library.is_newcomer and game.attempt.shots.is_empty() {
+      if stars.is_newcomer and game.attempt.shots.is_empty() {
         <p class="prompt">"Drag back from Gus, and let go"</p>
       }
     </div>

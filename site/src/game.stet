@@ -1,7 +1,7 @@
 // The state of play. A shot is worked out in full as it's taken, and then `now` moves through it.
 import router
 
-import ./library
+import ./addresses
 import ./rules/aim { Aim }
 import ./rules/attempt { Attempt }
 import ./rules/pace
@@ -10,10 +10,11 @@ import ./rules/visit { Visit }
 import ./rules/wording
 import ./shelf
 import ./sound
+import ./stars
 
 const first_aim = Aim(0.0, 40)
 
-pub var visit = library.visit_in_address()
+pub var visit = addresses.visit_in_address()
 pub var attempt = Attempt(@visit.puzzle())
 pub var aim = first_aim
 
@@ -25,7 +26,7 @@ tested claim @attempt.puzzle == @visit.puzzle()
 tested claim 0 <= @now <= @attempt.end_time()
 
 // The address leads to the puzzle on show, so that a reload or Back comes to the same one.
-tested claim library.visit_in_address() == @visit
+tested claim addresses.visit_in_address() == @visit
 
 // In a trial, this comes from the maker's best win, and is none until there is one.
 pub live par: Int? = if @visit is :trial(id, _) {
@@ -52,16 +53,16 @@ pub live is_up_to_date = @now == @attempt.end_time()
 task follow_address {
   restart on router.url, shelf.all, shelf.is_read()
 
-  open(library.visit_in_address())
+  open(addresses.visit_in_address())
 
   // The first unsolved puzzle changes with each win, so the address is made to name this one.
-  if @visit is :numbered(choice) and library.named_in_address() is none {
-    router.replace(library.address_of(choice))
+  if @visit is :numbered(choice) and addresses.named_in_address() is none {
+    router.replace(addresses.of_puzzle(choice))
   }
 
   // A puzzle that can't be tried opens in the workshop, and has to stay there once it can be.
   if @visit is :workshop(id) and router.query("try") is not none and shelf.is_read() {
-    router.replace(library.workshop_address(id))
+    router.replace(addresses.of_workshop(id))
   }
 }
 
@@ -92,7 +93,7 @@ pub action shoot() {
     if @visit is :trial(id, _) {
       shelf.record_win(id, @attempt.aims())
     } else {
-      library.save_stars(@visit, @attempt.stars())
+      stars.save(@visit, @attempt.stars())
     }
 
     sound.fanfare()
@@ -160,7 +161,7 @@ pub fn adopt() {
   :trial(id, _) = @visit else return
   if not @can_adopt { return }
   shelf.change(id, draft => draft.adopt(@attempt))
-  router.push(library.workshop_address(id))
+  router.push(addresses.of_workshop(id))
 }
 
 fn switch_to(take other: Attempt) {

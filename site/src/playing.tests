@@ -12,6 +12,7 @@ pub fn shoot(tab: BrowserTab, degrees: F64, power: Int) {
   tab.set_frame_rate(60)
 }
 
+pub fn title(tab: BrowserTab) -> Text { tab.texts(css(".brief h2")).join("") }
 pub fn aim_of(tab: BrowserTab) -> List<Text> { tab.texts(css(".figure")) }
 
 pub fn place_of(tab: BrowserTab, name: Str) -> Text {

@@ -26,7 +26,7 @@ test "a trial has four shots and no hint or stars, and a win gives the link" {
   expect verdict(tab)[..2] == ["Green with envy!", "Solved in 2 shots. Par is 2."]
   expect tab.count(css(".stars")) == 0 and tab.stored(:local, "green-with-envy") is none
 
-  // library.tests plays this very link.
+  // shared_puzzles.tests plays this very link.
   sent = "/?shared={codec.base64_url(line_as_sent)}"
   expect link(tab) == sent and tab.is_focused("Copy link")
   tab.press("enter")

@@ -1,17 +1,18 @@
 // What the puzzle asks for, ticked off as it happens.
 import icons { Icon }
 
+import ../addresses
 import ../game
-import ../library
 import ../rules/envy { mood_after }
 import ../rules/progress { level_count }
 import ../rules/wording
+import ../stars
 import ./face { Portrait }
 import ./verdict { Stars }
 
 pub view Brief() {
   live puzzle = game.attempt.puzzle
-  live best = library.best_stars(game.visit)
+  live best = stars.best_for(game.visit)
 
   // A player's puzzle can have more in its goal than any numbered one. "Spare" takes extra room.
   live is_crowded = @puzzle.goal.order.size + 2 * @puzzle.goal.spared.size > 7
@@ -26,7 +27,7 @@ pub view Brief() {
     " · {wording.standing(game.par)}"
     if @best > 0 { <Stars count={@best}/> }
     if game.visit is :trial(id, _) {
-      <a class="button small back" href={library.workshop_address(id)}>
+      <a class="button small back" href={addresses.of_workshop(id)}>
         <Icon name={icons.pencil}/>"Edit"
       </a>
     }

@@ -1,6 +1,6 @@
-import test_tabs { css, open_tab }
+import test_tabs { css, open_tab, wait }
 
-import ../playing { aim_of, shoot }
+import ../playing { aim_of, shoot, shoot_as_shown, verdict }
 
 with test_tabs
 
@@ -23,4 +23,16 @@ test "every slider stays at whichever end it's put" {
       expect tab.value(slider) == tab.attribute(slider, end)
     }
   }
+}
+
+test "Show me how starts over after a stray shot, and then leads through both shots" {
+  set_time_limit(120s)
+  tab = open_tab("/?puzzle=10")
+  shoot(tab, 0.0, 5)
+  for _ in 0..2 {
+    shoot_as_shown(tab)
+    wait(4s)
+  }
+
+  expect verdict(tab) == ["Green with envy!", "Solved in 2 shots. Par is 2."]
 }

@@ -1,8 +1,9 @@
 // What shows in place of a puzzle that can't be opened.
 import icons { Icon }
 
-import ../library
+import ../addresses
 import ../shelf
+import ../stars
 import ./face { Portrait }
 
 pub const unread_headline = "Your puzzles couldn’t be read"
@@ -13,7 +14,7 @@ pub view Damaged(headline: Str, detail: Str, children: view()) {
     <h2>{headline}</h2>
     <p>{detail}</p>
     children()
-    <a class="button primary" href={library.address_of(library.first_unsolved)}>
+    <a class="button primary" href={addresses.of_puzzle(stars.first_unsolved)}>
       "Play the first unsolved puzzle"<Icon name={icons.arrow_right}/>
     </a>
   </main>

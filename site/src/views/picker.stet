@@ -3,8 +3,8 @@ import icons { Icon }
 import router
 import widgets/dialog
 
+import ../addresses
 import ../game
-import ../library
 import ../rules/campaign
 import ../rules/draft { Draft }
 import ../rules/progress { Choice, level_count }
@@ -12,6 +12,7 @@ import ../rules/puzzle { Puzzle }
 import ../rules/streets { street_count }
 import ../rules/wording
 import ../shelf
+import ../stars
 import ./damaged { ReadAgain, unread_headline }
 import ./face { Face }
 import ./scenery { point, road }
@@ -19,15 +20,15 @@ import ./verdict { Stars }
 
 pub view Picker(on.close) {
   live total =
-    List.filled_by(level_count, index => library.best_stars(:numbered(:level(index + 1)))).sum()
+    List.filled_by(level_count, index => stars.best_for(:numbered(:level(index + 1)))).sum()
 
   fn visit_any_street() {
-    router.push(library.address_of(:street(1 + Random.below(street_count))))
+    router.push(addresses.of_puzzle(:street(1 + Random.below(street_count))))
     on.close()
   }
 
   fn make_puzzle() {
-    router.push(library.workshop_address(shelf.new_id()))
+    router.push(addresses.of_workshop(shelf.new_id()))
     on.close()
   }
 
@@ -44,13 +45,13 @@ pub view Picker(on.close) {
         choice = Choice.level(index + 1)
         <li>
           <a
-            href={library.address_of(choice)}
+            href={addresses.of_puzzle(choice)}
             aria-current={if game.visit == :numbered(choice) { "page" } else { none }}
             on.click={on.close()}
           >
             <Plan puzzle={puzzle}/>
             <b>"{index + 1}. {puzzle.title}"</b>
-            <Stars count={library.best_stars(:numbered(choice))}/>
+            <Stars count={stars.best_for(:numbered(choice))}/>
           </a>
         </li>
       }
@@ -94,7 +95,7 @@ view MyPuzzles(on.open) {
       title = draft?.shown_title() else "Damaged puzzle"
       <li>
         <a
-          href={library.workshop_address(id)}
+          href={addresses.of_workshop(id)}
           aria-current={if game.visit.own_id() == id { "page" } else { none }}
           on.click={on.open()}
         >

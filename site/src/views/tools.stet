@@ -2,7 +2,7 @@
 import icons { Icon }
 import router
 
-import ../library
+import ../addresses
 import ../rules/draft { Draft }
 import ../rules/wording
 import ../workshop { Part }
@@ -21,11 +21,11 @@ pub view Heading(id: Str) {
     <button
       class="primary"
       disabled={not @can_try}
-      on.click={router.push(library.trial_address(id))}
+      on.click={router.push(addresses.of_trial(id))}
     >
       <Icon name={icons.play}/>"Try it"
     </button>
-    if library.link_to(workshop.draft) is some(link) {
+    if addresses.link_to(workshop.draft) is some(link) {
       <Sharing key={link} link={link}/>
     } else if @can_try {
       <p>"Win it to get a link to send."</p>

@@ -2,8 +2,8 @@
 import icons { Icon }
 import router
 
+import ../addresses
 import ../game
-import ../library
 import ../rules/wording { Report }
 import ../shelf
 import ./adopting { Adopting }
@@ -21,7 +21,7 @@ pub view Verdict(report: Report) {
     <p id="verdict-detail">{report.detail}</p>
     if @is_won
         and game.visit is :trial(id, _)
-        and library.link_to(shelf.draft_of(id)) is some(link) {
+        and addresses.link_to(shelf.draft_of(id)) is some(link) {
       <Sharing link={link} takes_focus/>
     }
     <div class="row">
@@ -30,7 +30,7 @@ pub view Verdict(report: Report) {
           class="primary"
           autofocus
           aria-describedby="verdict-detail"
-          on.click={router.push(library.address_of(library.next_after(game.visit)))}
+          on.click={router.push(addresses.after(game.visit))}
         >
           "Next puzzle"<Icon name={icons.arrow_right}/>
         </button>

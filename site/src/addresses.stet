@@ -1,49 +1,29 @@
-// The player's saved stars, and the addresses of the puzzles.
+// The page's addresses, and which screen each one gets.
 import browser
 import router
-import storage
 
-import ./rules/challenge { challenge_of }
 import ./rules/draft { Draft }
 import ./rules/link
-import ./rules/progress { Choice, LevelNumber, Progress, StarCount }
+import ./rules/progress { Choice, LevelNumber }
 import ./rules/streets { StreetNumber }
 import ./rules/visit { Visit }
 import ./shelf
+import ./stars
 
-live saved = storage.slot("green-with-envy", Progress(), from_text: progress.from_saved)
-pub live is_newcomer = @saved.value == Progress()
-pub live first_unsolved = @saved.value.first_unsolved()
-
-pub fn best_stars(visit: Visit) -> Int {
-  match visit {
-    :numbered(choice) => @saved.value.stars(choice)
-    :shared(draft) => @saved.value.shared_stars(challenge_of(draft))
-    else => 0
-  }
-}
-
-pub fn save_stars(visit: Visit, stars: StarCount) {
-  match visit {
-    :numbered(choice) => @saved.change(it => it.record(choice, stars))
-    :shared(draft) => @saved.change(it => it.record_shared(challenge_of(draft), stars))
-    else => {}
-  }
-}
-
-pub fn next_after(visit: Visit) -> Choice {
-  if visit is :numbered(choice) { choice.next() } else { @first_unsolved }
-}
-
-pub fn address_of(choice: Choice) -> Href {
+pub fn of_puzzle(choice: Choice) -> Href {
   match choice {
     :level(number) => "?puzzle={number}"
     :street(number) => "?street={number}"
   }
 }
 
-pub fn workshop_address(id: Str) -> Href { "?workshop={id}" }
-pub fn trial_address(id: Str) -> Href { "?try={id}" }
+pub fn of_workshop(id: Str) -> Href { "?workshop={id}" }
+pub fn of_trial(id: Str) -> Href { "?try={id}" }
+
+// Where "Next puzzle" leads.
+pub fn after(visit: Visit) -> Href {
+  of_puzzle(if visit is :numbered(choice) { choice.next() } else { stars.first_unsolved })
+}
 
 // The whole address to send to a friend. This is none until the puzzle is won.
 pub fn link_to(draft: Draft) -> Text? {
@@ -52,7 +32,7 @@ pub fn link_to(draft: Draft) -> Text? {
 }
 
 // An address that names no puzzle gets the first that's unsolved.
-pub fn visit_in_address() -> Visit { named_in_address() else :numbered(@first_unsolved) }
+pub fn visit_in_address() -> Visit { named_in_address() else :numbered(stars.first_unsolved) }
 
 pub fn named_in_address() -> Visit? {
   if numbered_in_address() is some(choice) { return :numbered(choice) }

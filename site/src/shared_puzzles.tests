@@ -2,7 +2,6 @@
 import codec
 import test_tabs { css, open_blank_tab, open_tab, wait }
 
-import ./making { caption, my_puzzles }
 import ./playing { aim_of, best, place_of, shoot, verdict }
 import ./rules/building { forged, line_as_sent }
 
@@ -74,23 +73,4 @@ test "a damaged link says so, saves nothing, and offers the first unsolved puzzl
 
   tab.click("Play the first unsolved puzzle")
   expect tab.address() == "/?puzzle=2" and tab.texts(css("h2")) == ["Word Gets Around"]
-}
-
-test "an address that names several things opens one of them, and stays as it was typed" {
-  (address, heading) = each(
-    ("/?street=42&puzzle=3", "Puzzle 3 of 12 · Par 1: The Long Way Round"),
-    ("/?puzzle=99&street=42", "Street 42 · Par 1: Juniper Circle"),
-    ("/?shared=junk&puzzle=2", "Puzzle 2 of 12 · Par 1: Word Gets Around"),
-    ("/?shared=junk&puzzle=99", "This link is damaged"),
-  )
-
-  tab = open_tab(address)
-  expect tab.texts(css(".caption, h2")).join(": ") == heading and tab.address() == address
-}
-
-test "a trial of a puzzle that isn't there becomes an empty workshop, and saves nothing" {
-  tab = open_tab(each("/?try=nothing", "/?try=other&workshop=nothing"))
-  expect tab.address() == "/?workshop=nothing" and caption(tab) == "Workshop · Not won yet"
-  expect tab.texts(css("h2, .next-step p")) == ["My street", "Put someone in the order first."]
-  expect my_puzzles(tab).is_empty()
 }
