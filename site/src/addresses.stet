@@ -31,20 +31,42 @@ pub fn link_to(draft: Draft) -> Text? {
   "{window.origin}{router.url.cut('?').0}?shared={code}"
 }
 
-// An address that names no puzzle gets the first that's unsolved.
-pub fn visit_in_address() -> Visit { named_in_address() else :numbered(stars.first_unsolved) }
+// `redirect` takes the place of an address that would lead somewhere else later on, so that a
+// reload or Back comes to the same screen.
+pub data Route { visit: Visit, redirect: Href? = none }
 
-pub fn named_in_address() -> Visit? {
-  if numbered_in_address() is some(choice) { return :numbered(choice) }
-  if router.query("workshop") is some(id) { return :workshop(id) }
-  if router.query("try") is some(id) {
-    if not shelf.is_read() { return :workshop(id) }
-    puzzle = shelf.draft_of(id).trial() else return :workshop(id)
-    return :trial(id, puzzle)
+// Where the present address leads.
+pub live route = find_route()
+
+// Of the things that an address names, the first of these counts.
+fn find_route() -> Route {
+  if numbered_in_address() is some(choice) { return Route { visit: :numbered(choice) } }
+  if own_route(router.query("workshop"), router.query("try")) is some(own) { return own }
+  if router.query("shared") is some(code) {
+    draft = link.open(code) else return Route { visit: :damaged_link }
+    return Route { visit: :shared(draft) }
   }
 
-  code = try router.query("shared")
-  if link.open(code) is some(draft) { :shared(draft) } else { :damaged_link }
+  // It names no puzzle, and so gets the first unsolved one, which changes with each win.
+  Route { visit: :numbered(stars.first_unsolved), redirect: of_puzzle(stars.first_unsolved) }
+}
+
+// This is none unless the address names one of the player's own puzzles.
+fn own_route(to_edit: Text?, to_try: Text?) -> Route? {
+  id = to_edit else try to_try
+  match shelf.status {
+    :loading => Route { visit: :loading(id) }
+    :refused => Route { visit: :unread(id) }
+    :read if to_edit is none and shelf.draft_of(id).trial() is some(puzzle) => Route {
+      visit: :trial(id, puzzle),
+    }
+
+    // A puzzle that can't be tried opens in the workshop, and has to stay there once it can be.
+    :read => Route {
+      visit: if shelf.damaged.has(id) { :damaged_puzzle(id) } else { :workshop(id) },
+      redirect: if to_try is none { none } else { of_workshop(id) },
+    }
+  }
 }
 
 fn numbered_in_address() -> Choice? {

@@ -12,12 +12,12 @@ import ./stars
 import ./views/board { Board, DraftBoard }
 import ./views/brief { Brief }
 import ./views/controls { Controls }
-import ./views/damaged { Damaged, Unread }
 import ./views/grapevine { Grapevine }
 import ./views/help { Help }
 import ./views/picker { Picker }
 import ./views/replay { Replay }
 import ./views/tools { Heading, Reason, Tools }
+import ./views/unopened { DamagedLink, DamagedPuzzle, Unread }
 import ./views/verdict { Verdict }
 import ./workshop
 
@@ -75,17 +75,12 @@ view Page() {
       <button on.click={@is_picking = true}><Icon name={icons.layout_grid}/>"Puzzles"</button>
     </header>
     match game.visit {
-      :damaged_link => <Damaged
-        headline="This link is damaged"
-        detail="It may have been cut short on its way to you. Ask for it to be sent again."
-      />
-      :workshop(_) if shelf.is_unavailable => <Unread/>
-      :workshop(id) if shelf.damaged.has(id) => <Damaged
-        headline="This puzzle is damaged"
-        detail="What was saved of it can’t be read. Your other puzzles aren’t affected."
-      />
+      :numbered(_) | :shared(_) | :trial(_, _) => <Play/>
       :workshop(id) => <Workshop id={id}/>
-      else => <Play/>
+      :loading(_) => <main></main>
+      :unread(_) => <Unread/>
+      :damaged_puzzle(_) => <DamagedPuzzle/>
+      :damaged_link => <DamagedLink/>
     }
     if @is_picking { <Picker on.close={@is_picking = false}/> }
     if @is_reading_help { <Help on.close={@is_reading_help = false}/> }
@@ -117,16 +112,14 @@ view Play() {
 
 view Workshop(id: Str) {
   <main id="play">
-    if shelf.is_read() {
-      <section class="brief"><Heading id={id}/></section>
-      <div class="stage">
-        <DraftBoard/>
-        if workshop.draft.layout.places.is_empty() {
-          <p class="prompt">"Drag a neighbor onto the street"</p>
-        }
-        <Reason part={:street}/>
-      </div>
-      <div class="side"><Tools/></div>
-    }
+    <section class="brief"><Heading id={id}/></section>
+    <div class="stage">
+      <DraftBoard/>
+      if workshop.draft.layout.places.is_empty() {
+        <p class="prompt">"Drag a neighbor onto the street"</p>
+      }
+      <Reason part={:street}/>
+    </div>
+    <div class="side"><Tools/></div>
   </main>
 }

@@ -14,7 +14,7 @@ import ./stars
 
 const first_aim = Aim(0.0, 40)
 
-pub var visit = addresses.visit_in_address()
+pub var visit = addresses.route.visit
 pub var attempt = Attempt(@visit.puzzle())
 pub var aim = first_aim
 
@@ -26,7 +26,7 @@ tested claim @attempt.puzzle == @visit.puzzle()
 tested claim 0 <= @now <= @attempt.end_time()
 
 // The address leads to the puzzle on show, so that a reload or Back comes to the same one.
-tested claim addresses.visit_in_address() == @visit
+tested claim addresses.route.visit == @visit
 
 // In a trial, this comes from the maker's best win, and is none until there is one.
 pub live par: Int? = if @visit is :trial(id, _) {
@@ -51,19 +51,10 @@ pub live can_adopt = @visit is :trial(_, _) and @can_review and not @attempt.cha
 pub live is_up_to_date = @now == @attempt.end_time()
 
 task follow_address {
-  restart on router.url, shelf.all, shelf.is_read()
+  restart on addresses.route
 
-  open(addresses.visit_in_address())
-
-  // The first unsolved puzzle changes with each win, so the address is made to name this one.
-  if @visit is :numbered(choice) and addresses.named_in_address() is none {
-    router.replace(addresses.of_puzzle(choice))
-  }
-
-  // A puzzle that can't be tried opens in the workshop, and has to stay there once it can be.
-  if @visit is :workshop(id) and router.query("try") is not none and shelf.is_read() {
-    router.replace(addresses.of_workshop(id))
-  }
+  open(addresses.route.visit)
+  if addresses.route.redirect is some(address) { router.replace(address) }
 }
 
 fn open(chosen: Visit) {

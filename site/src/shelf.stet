@@ -8,11 +8,20 @@ import ./rules/draft { Draft }
 live drafts = storage.records<Draft>("green-with-envy-puzzles")
 pub live all = @drafts.all
 pub live damaged = @drafts.unreadable
-pub live is_unavailable = @drafts.is_unavailable
 
-// Whether the page knows what's saved. It doesn't until the first read is over, or if the browser
-// refused the latest.
-pub fn is_read() -> Bool { not @drafts.is_loading and not @drafts.is_unavailable }
+// The page knows what's saved only once the first read is over, and unless the latest was refused.
+pub type Status = loading | refused | read
+
+pub live status: Status = if @drafts.is_unavailable {
+  :refused
+} else if @drafts.is_loading {
+  :loading
+} else {
+  :read
+}
+
+// This is a function, so that claims can say that it was called.
+fn is_read() -> Bool { @status == :read }
 
 // The records have no call for this, but they're read whenever storage may have changed.
 pub action read_again() {

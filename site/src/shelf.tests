@@ -77,6 +77,14 @@ test "a puzzle that's damaged in storage costs no other, and is kept until it's 
   expect my_puzzles(tab) == ["Sound: Par 2"]
 }
 
+test "deleting the damaged puzzle that's open leaves an empty workshop" {
+  tab = with_saved([("1", "junk")])
+  tab.visit("/?workshop=1")
+  expect tab.texts(css("h2")) == ["This puzzle is damaged"]
+  delete_in(tab, "Damaged puzzle", "Delete")
+  expect on_street(tab) == ["Gus"] and tab.address() == "/?workshop=1"
+}
+
 test "a saved win that doesn't win gives no par or link" {
   set_time_limit(120s)
   tab = with_saved([("1", line_as_sent.replace(`"power":15`, `"power":5`))])

@@ -17,8 +17,9 @@ pub live par = @draft.par()
 pub var chosen = Person.ada
 pub var notice: Notice? = none
 
+// A trial or another puzzle starts afresh, but a read that's refused for a while doesn't.
 task start_afresh {
-  restart on @id
+  restart on game.visit.own_id(), game.visit.is_played()
 
   choose(:ada)
 }

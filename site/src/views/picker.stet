@@ -13,9 +13,9 @@ import ../rules/streets { street_count }
 import ../rules/wording
 import ../shelf
 import ../stars
-import ./damaged { ReadAgain, unread_headline }
 import ./face { Face }
 import ./scenery { point, road }
+import ./unopened { ReadAgain, unread_headline }
 import ./verdict { Stars }
 
 pub view Picker(on.close) {
@@ -66,7 +66,7 @@ pub view Picker(on.close) {
       <h3>"My puzzles"</h3>
       <button on.click={make_puzzle()}><Icon name={icons.hammer}/>"Make a puzzle"</button>
     </div>
-    if shelf.is_unavailable {
+    if shelf.status == :refused {
       <div class="more"><p role="alert">"{unread_headline}."</p><ReadAgain/></div>
     } else {
       <MyPuzzles on.open={on.close()}/>
@@ -115,7 +115,7 @@ view MyPuzzles(on.open) {
       </li>
     }
   </ol>
-  if shelf.all.is_empty() and shelf.damaged.is_empty() and shelf.is_read() {
+  if shelf.all.is_empty() and shelf.damaged.is_empty() and shelf.status == :read {
     <p class="none-yet">"None yet. Build a street of your own, and send it to a friend."</p>
   }
 }

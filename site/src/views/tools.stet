@@ -18,11 +18,7 @@ pub view Heading(id: Str) {
     "Workshop · {wording.standing(workshop.par)}"
   </Masthead>
   <div class="next-step">
-    <button
-      class="primary"
-      disabled={not @can_try}
-      on.click={router.push(addresses.of_trial(id))}
-    >
+    <button class="primary" disabled={not @can_try} on.click={router.push(addresses.of_trial(id))}>
       <Icon name={icons.play}/>"Try it"
     </button>
     if addresses.link_to(workshop.draft) is some(link) {

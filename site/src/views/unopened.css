@@ -1,4 +1,4 @@
-.damaged {
+.unopened {
   --portrait-size: 5rem;
   display: grid;
   justify-items: center;

@@ -1,34 +1,0 @@
-// What shows in place of a puzzle that can't be opened.
-import icons { Icon }
-
-import ../addresses
-import ../shelf
-import ../stars
-import ./face { Portrait }
-
-pub const unread_headline = "Your puzzles couldn’t be read"
-
-pub view Damaged(headline: Str, detail: Str, children: view()) {
-  <main class="damaged">
-    <Portrait person={:hank} mood={:tempted(:gus)}/>
-    <h2>{headline}</h2>
-    <p>{detail}</p>
-    children()
-    <a class="button primary" href={addresses.of_puzzle(stars.first_unsolved)}>
-      "Play the first unsolved puzzle"<Icon name={icons.arrow_right}/>
-    </a>
-  </main>
-}
-
-pub view Unread() {
-  <Damaged
-    headline={unread_headline}
-    detail="The browser wouldn’t open them. They’ve been left as they were."
-  >
-    <ReadAgain/>
-  </Damaged>
-}
-
-pub view ReadAgain() {
-  <button on.click={shelf.read_again()}><Icon name={icons.rotate_ccw}/>"Try again"</button>
-}
