@@ -44,7 +44,7 @@ pub live known_changes = if shoot.running { @changes } else { @attempt.history.c
 
 // How the attempt stands. This stays open until the pucks stop, so as not to spoil the ending.
 pub live outcome = if shoot.running { :open } else { @attempt.outcome() }
-pub live report = if shoot.running { none } else { wording.report_on(@attempt, par: @par) }
+pub live report = if shoot.running { none } else { wording.report_on(@attempt, @par) }
 pub live can_aim = not shoot.running and @outcome == :open
 pub live can_review = not shoot.running and not @attempt.shots.is_empty()
 pub live can_adopt = @visit is :trial(_, _) and @can_review and not @attempt.chain().is_empty()
@@ -127,7 +127,7 @@ fn finish_shot() {
 // Lines up the next shot of the known solution. If the player has strayed from it, this starts
 // over.
 pub fn show_how() {
-  if shoot.running or @attempt.puzzle.is_trial() { return }
+  if shoot.running or @visit is :trial(_, _) { return }
   solution = copy @attempt.puzzle.solution
   is_on_course =
     @can_aim and @attempt.shots.size < solution.size and solution.starts_with(@attempt.aims())

@@ -40,7 +40,7 @@ pub fn Attempt.outcome(self) -> Outcome {
   // Otherwise, short of a win, it goes on for as long as someone is green and a shot is left.
   spec is_unfinished = goal.order.starts_with(turned) and turned.size < goal.order.size
   spec has_envy = any puck in @puzzle.pucks { mood_after(@history.changes, puck.person) == :green }
-  spec has_shot = @shots.size < (if @puzzle.par() == 0 { 4 } else { @puzzle.par() + 2 })
+  spec has_shot = @shots.size < (if @puzzle.par() is some(par) { par + 2 } else { 4 })
   claim (result == :open) == (is_unfinished and has_envy and has_shot)
   claim (result == :everyone_cured) == (is_unfinished and not has_envy)
   claim (result == :out_of_shots) == (is_unfinished and has_envy and not has_shot)
@@ -183,14 +183,15 @@ pub fn Attempt.changes_before(self, time: Int) -> List<Change> {
   @history.changes.filter(change => change.time < time)
 }
 
-// A win at par or better gets three stars, and each extra shot costs one. A trial gets none.
+// A win at par or better gets three stars, and each extra shot costs one. With no par it gets none.
 pub fn Attempt.stars(self) -> Int {
-  spec counts = @outcome() == :solved and @puzzle.par() > 0
+  spec counts = @outcome() == :solved and @puzzle.par() is not none
   claim if counts { 1 <= result <= 3 } else { result == 0 }
-  claim (result == 3) == (counts and @shots.size <= @puzzle.par())
-  claim (result == 2) == (counts and @shots.size == @puzzle.par() + 1)
-  claim (result == 1) == (counts and @shots.size == @puzzle.par() + 2)
+  claim (result == 3) == (counts and @puzzle.par() is some(par) and @shots.size <= par)
+  claim (result == 2) == (counts and @puzzle.par() is some(par) and @shots.size == par + 1)
+  claim (result == 1) == (counts and @puzzle.par() is some(par) and @shots.size == par + 2)
 
-  if @outcome() != :solved or @puzzle.is_trial() { return 0 }
-  3 - max(@shots.size - @puzzle.par(), 0)
+  if @outcome() != :solved { return 0 }
+  par = @puzzle.par() else return 0
+  3 - max(@shots.size - par, 0)
 }

@@ -38,7 +38,8 @@ pub fn Draft.puzzle(self) -> Puzzle {
   }
 }
 
-// The puzzle as its maker tries it. This is none until the order has someone in it.
+// The puzzle as its maker tries it, which is without their win, so that it stays the same as they
+// improve on that. This is none until the order has someone in it.
 pub fn Draft.trial(self) -> Puzzle? {
   if @layout.order.is_empty() { none } else { Puzzle { ..@puzzle(), solution: [] } }
 }

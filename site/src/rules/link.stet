@@ -41,7 +41,10 @@ pub fn open(code: Str) -> Draft? {
   claim if result is some(draft) {
     puzzle = draft.puzzle()
     attempt = played(puzzle, puzzle.solution)
-    1 <= puzzle.par() <= 4 and attempt.shots.size == puzzle.par() and attempt.stars() == 3
+    puzzle.par() is some(par)
+      and 1 <= par <= 4
+      and attempt.shots.size == par
+      and attempt.stars() == 3
   }
 
   bytes = try codec.from_base64_exact(code, codec.base64_url_safe)

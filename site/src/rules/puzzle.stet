@@ -4,20 +4,21 @@ import ./people { Person }
 import ./physics { Puck }
 import ./vector { Vector }
 
-// `solution` is a known way to do it, and the number of shots in it is the par. A puzzle that its
-// maker is trying out has none, and so has no par, hint or stars.
+// `solution` is a known way to do it, and is empty if there's none to give.
 pub data Puzzle { title: Text, story: Text, pucks: List<Puck>, goal: Goal, solution: List<Aim> }
 
 const spare_shots = 2
 pub const trial_shots = 4
 
-pub fn Puzzle.is_trial(self) -> Bool { @solution.is_empty() }
-pub fn Puzzle.par(self) -> Int { @solution.size }
+// The number of shots in the solution. Without one, a puzzle has no par, and so gives no stars.
+pub fn Puzzle.par(self) -> Int? {
+  if @solution.is_empty() { none } else { @solution.size }
+}
 
 pub fn Puzzle.shot_limit(self) -> Int {
   claim result == (if @solution.size == 0 { 4 } else { @solution.size + 2 })
 
-  if @is_trial() { trial_shots } else { @par() + spare_shots }
+  if @par() is some(par) { par + spare_shots } else { trial_shots }
 }
 
 pub fn Puzzle.has(self, person: Person) -> Bool { @pucks.any(puck => puck.person == person) }

@@ -7,13 +7,13 @@ import ./layout { Refusal, least_gap, most_entries, reach }
 
 pub data Report { headline: Text, detail: Text }
 
-// This is none while the attempt is open. A trial has no par of its own, so it's given its maker's.
-pub fn report_on(attempt: Attempt, par: Int? = none) -> Report? {
+// This is none while the attempt is open. `par` is the one that the page shows.
+pub fn report_on(attempt: Attempt, par: Int?) -> Report? {
   goal = attempt.puzzle.goal
   done = goal.judge(attempt.history.changes).done
   match attempt.outcome() {
     :open => none
-    :solved => report_on_win(attempt.shots.size, par else attempt.puzzle.par())
+    :solved => report_on_win(attempt.shots.size, par)
     :spoiled(slip) => report_on_slip(slip, goal, done)
     :everyone_cured => Report {
       headline: "Peace on the street",
@@ -26,10 +26,11 @@ pub fn report_on(attempt: Attempt, par: Int? = none) -> Report? {
   }
 }
 
-fn report_on_win(shots: Int, par: Int) -> Report {
+// A win is on show with no par only if another tab has since withdrawn it.
+fn report_on_win(shots: Int, par: Int?) -> Report {
   Report {
     headline: "Green with envy!",
-    detail: "Solved in {shots.with_noun("shot", "shots")}. Par is {par}.",
+    detail: "Solved in {shots.with_noun("shot", "shots")}. Par is {par else 0}.",
   }
 }
 

@@ -44,7 +44,7 @@ pub view Controls() {
         "Shoot"
       </button>
       <span class="shots-left">"{@shots_left.with_noun("shot", "shots")} left"</span>
-      if not game.attempt.puzzle.is_trial() {
+      if game.visit is not :trial(_, _) {
         <button
           class="ghost icon"
           aria-label="Show me how"

@@ -11,12 +11,12 @@ import ./sharing { Sharing }
 
 pub view Verdict(report: Report) {
   live is_won = game.outcome == :solved
-  live is_trial = game.attempt.puzzle.is_trial()
+  live has_stars = @is_won and game.visit is not :trial(_, _)
 
   <div class="verdict" class.won={@is_won}>
     <div class="heading">
       <h3>{report.headline}</h3>
-      if @is_won and not @is_trial { <Stars count={game.attempt.stars()}/> }
+      if @has_stars { <Stars count={game.attempt.stars()}/> }
     </div>
     <p id="verdict-detail">{report.detail}</p>
     if @is_won
@@ -25,7 +25,7 @@ pub view Verdict(report: Report) {
       <Sharing link={link} takes_focus/>
     }
     <div class="row">
-      if @is_won and not @is_trial {
+      if @has_stars {
         <button
           class="primary"
           autofocus
