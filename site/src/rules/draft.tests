@@ -5,6 +5,7 @@ import ./judge { Goal }
 import ./layout { place_near }
 import ./link
 import ./physics { puck_of, ticks_per_slide }
+import ./puzzle { free_play }
 import ./vector { Vector }
 
 test "a win sets the par, and only a shorter one replaces it" {
@@ -177,7 +178,7 @@ test "in the tightest crowd, pucks never overlap or leave the street" (seed: u32
     }
   }
 
-  var attempt = Attempt(Puzzle { ..draft.puzzle(), goal: Goal { order: [:grandma] } })
+  var attempt = Attempt(free_play(draft.layout.pucks()))
   for _ in 0..4 {
     gus = puck_of(attempt.pucks_at(attempt.end_time()), :gus).position
     attempt.shoot(Aim((corner - gus).bearing() + F64(dice.between(-10, 10)), 100))

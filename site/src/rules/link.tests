@@ -3,9 +3,8 @@ import random
 import ./aim { Aim }
 import ./attempt { Attempt }
 import ./building { forged, line_as_sent, put, the_line, two_shots, won }
-import ./judge { Goal }
 import ./people { Person }
-import ./puzzle { Puzzle, stand }
+import ./puzzle { free_play, stand }
 
 // If this fails, links that people have sent no longer open, so mend the code.
 test "a link is written and read as it always has been" {
@@ -96,7 +95,7 @@ test "any win in a trial gives a link to the same puzzle, which those shots win 
     draft.apply(put(person, x, y)) catch _ { continue }
   }
 
-  var scout = Attempt(Puzzle { ..draft.puzzle(), goal: Goal { order: [:grandma] } })
+  var scout = Attempt(free_play(draft.layout.pucks()))
   for _ in 0..dice.between(1, 4) {
     scout.shoot(Aim(F64(dice.between(-359, 360)) / 2.0, dice.between(5, 100)))
   }

@@ -23,6 +23,12 @@ pub fn Puzzle.shot_limit(self) -> Int {
 
 pub fn Puzzle.has(self, person: Person) -> Bool { @pucks.any(puck => puck.person == person) }
 
+// A puzzle for seeing what shots do. An empty goal would be met before the first shot, so this asks
+// for Grandma, who never turns. Then no turning can win it or spoil it.
+pub fn free_play(pucks: [Puck]) -> Puzzle {
+  Puzzle { title: "", story: "", pucks, goal: Goal { order: [:grandma] }, solution: [] }
+}
+
 // A puck that stands still.
 pub fn stand(person: Person, x: F64, y: F64) -> Puck { Puck { person, position: Vector { x, y } } }
 

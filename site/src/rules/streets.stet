@@ -8,7 +8,7 @@ import ./attempt { played }
 import ./judge { Goal }
 import ./people { Person }
 import ./physics { Puck }
-import ./puzzle { Puzzle, gus_at_the_mouth, stand }
+import ./puzzle { Puzzle, free_play, gus_at_the_mouth, stand }
 import ./vector { Vector }
 
 pub const street_count = 500
@@ -60,11 +60,12 @@ fn scatter(people: [Person], edit dice: Rng) -> List<Puck> {
 
 // The chains of three to five turnings that a steady hand could set off.
 fn chains_in(pucks: [Puck]) -> List<Chain> {
+  puzzle = free_play(pucks)
   var chains = List<Chain>()
   for power in [50, 75] {
     var previous = List<Person>(), streak = 0
     for half_degrees in -90..=90 {
-      order = turnings(pucks, Aim(F64(half_degrees) / 2.0, power))
+      order = played(puzzle, [Aim(F64(half_degrees) / 2.0, power)]).chain()
       streak = if order == previous { streak + 1 } else { 1 }
       if streak == least_leeway and 3 <= order.size <= 5 {
         chains.push(Chain { order, aim: Aim(F64(half_degrees - least_leeway / 2) / 2.0, power) })
@@ -75,13 +76,6 @@ fn chains_in(pucks: [Puck]) -> List<Chain> {
   }
 
   chains
-}
-
-fn turnings(pucks: [Puck], aim: Aim) -> List<Person> {
-  // Grandma never turns, so this goal lets the shot be taken and rules nothing out.
-  trial = Puzzle { title: "", story: "", pucks, goal: Goal { order: [:grandma] }, solution: [aim] }
-  changes = played(trial, [aim]).history.changes
-  changes.filter(change => change.mood == :green).map(change => change.who)
 }
 
 fn someone_left_out(pucks: [Puck], order: [Person]) -> List<Person> {
