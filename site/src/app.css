@@ -1,6 +1,5 @@
 .game {
   --board-size: clamp(26rem, min(100dvh - 5.5rem, 100vw - 31rem), max(62rem, 60dvh));
-  --row-height: 2.625rem;
   width: fit-content;
   margin-inline: auto;
   padding: 0 1.25rem 1rem;
@@ -51,12 +50,7 @@ main {
   scrollbar-width: thin;
 }
 
-.panel {
-  padding: 0.75rem 1rem;
-  border: 1px solid var(--border);
-  border-radius: 14px;
-  background: var(--card);
-}
+.panel { padding: 0.75rem 1rem }
 
 /* The controls and the verdict take turns here, and the diagram below shouldn't jump. */
 .shot { display: grid; flex: none; align-items: center; min-height: 8.5rem }

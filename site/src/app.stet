@@ -12,7 +12,7 @@ import ./stars
 import ./views/board { Board, DraftBoard }
 import ./views/brief { Brief }
 import ./views/controls { Controls }
-import ./views/grapevine { Grapevine }
+import ./views/grapevine { Grapevine, row_height_in_rems }
 import ./views/help { Help }
 import ./views/picker { Picker }
 import ./views/replay { Replay }
@@ -102,7 +102,7 @@ view Play() {
       <section class="panel shot" aria-label="Your shot">
         if game.report is some(report) { <Verdict report={report}/> } else { <Controls/> }
       </section>
-      <section class="panel story-so-far">
+      <section class="panel story-so-far" style.--row-height="{row_height_in_rems}rem">
         <div class="story-heading"><h3>"Who passed it to whom"</h3><Replay/></div>
         <Grapevine/>
       </section>

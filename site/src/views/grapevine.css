@@ -21,7 +21,7 @@ li { height: var(--row-height); margin: 0 }
 
 b { font-size: 0.8rem }
 small { color: var(--muted-foreground); font-size: 0.75rem }
-.slip b { color: light-dark(#b3301f, #ff9a8a) }
+.slip b { color: var(--slip) }
 
 .to-green { color: #4aa821 }
 .to-tempted { color: #d9a514 }

@@ -6,12 +6,16 @@ import ../rules/people { Person }
 import ../rules/wording
 import ./face { Face, mood_name }
 
-// The style sheet gives the rows of words the same height.
 const row_height = 42
 const face_radius = 16
 
 // The picture is drawn for a font of 16 pixels, and grows with a larger one, as its words do.
-fn in_ems(length: Int) -> Text { "{F64(length) / 16.0}em" }
+const font_size = 16.0
+
+// The style sheets get this as --row-height, so that each row of words is level with its branch.
+pub const row_height_in_rems: F64 = F64(row_height) / font_size
+
+fn in_ems(length: Int) -> Text { "{F64(length) / font_size}em" }
 
 fn lane_width(diagram: Diagram) -> Int { (170 / diagram.lanes.size).clamp(23, 48) }
 fn x_of(spot: Spot, spacing: Int) -> Int { face_radius + 4 + spot.lane * spacing }

@@ -11,18 +11,8 @@
   scrollbar-width: thin;
 }
 
-.tool {
-  display: grid;
-  grid-template-columns: minmax(0, 1fr);
-  gap: 0.5rem;
-  padding: 0.75rem;
-  border: 1px solid var(--border);
-  border-radius: 14px;
-  background: var(--card);
-}
-
-/* In dark mode a button is the color of its panel. */
-.tool :global(button:not(.plain, .ghost, li > *)) { border: 1px solid light-dark(transparent, #55594e) }
+.tool { display: grid; grid-template-columns: minmax(0, 1fr); gap: 0.5rem; padding: 0.75rem }
+.tool :global(button:not(.plain, .ghost, li > *)) { border: var(--button-border) }
 
 h3 { margin: 0; font: 700 1.05rem var(--font-heading) }
 .alert { margin: 0; padding: 0.4rem 0.6rem }

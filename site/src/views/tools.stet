@@ -54,7 +54,7 @@ pub view Tools() {
 }
 
 view Panel(part: Part, title: Str, children: view()) {
-  <section class="tool tool-{part.name}" aria-label={title}>
+  <section class="panel tool tool-{part.name}" aria-label={title}>
     <h3>{title}</h3>
     children()
     <Reason part={part}/>

@@ -1,6 +1,6 @@
 .verdict { --star-size: 1.6rem; display: grid; gap: 0.4rem }
 .heading { display: flex; align-items: center; justify-content: space-between }
-h3 { margin: 0; color: light-dark(#b3301f, #ff9a8a); font: 700 1.35rem/1.2 var(--font-heading) }
+h3 { margin: 0; color: var(--slip); font: 700 1.35rem/1.2 var(--font-heading) }
 .won h3 { color: var(--primary-text) }
 p { margin: 0 0 0.2rem }
 
