@@ -3,7 +3,7 @@
   display: grid;
   justify-items: center;
   gap: 0.75rem;
-  width: calc(var(--board-size) + 28.5rem);
+  width: var(--main-width); /* So the header stays as wide as it is over a puzzle. */
   max-width: 100%;
   padding-top: 10dvh;
   text-align: center;
