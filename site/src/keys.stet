@@ -25,7 +25,7 @@ var listener = shortcuts.Listener()
 
 pub fn press(event: KeyEvent) {
   if not game.visit.is_played() {
-    if event.key == "Escape" { arranging.call_off() }
+    if event.key == "Escape" { arranging.drag.call_off() }
     return
   }
 
@@ -44,7 +44,7 @@ pub fn press(event: KeyEvent) {
     :turn(degrees) => nudge(degrees, 0)
     :power(by) => nudge(0.0, by)
     :shoot => game.shoot()
-    :call_off => aiming.call_off()
+    :call_off => aiming.drag.call_off()
     :take_back => game.take_back()
     :start_over => game.start_over()
   }

@@ -6,57 +6,39 @@ import ../rules/aim { Aim }
 import ../rules/sling { Sling }
 import ../rules/street { puck_radius }
 import ../rules/vector { Vector }
-import ./scenery { point, size }
+import ./dragging { hand_of, one_drag }
+import ./scenery { point }
 
 // `earlier_aim` comes back if the drag is called off. A press that never moves isn't a shot.
-data Drag { pointer: Int, sling: Sling, earlier_aim: Aim, is_pulled: Bool = false }
+pub data Pull { sling: Sling, earlier_aim: Aim, is_pulled: Bool = false }
 
-var drag: Drag? = none
+pub live drag = one_drag<Pull>(
+  on.grab: grab(hand_of(value)),
+  on.move: pull(hand_of(value)),
+  on.let_go: if value.is_pulled { game.shoot() },
+  on.call_off: game.set_aim(value.earlier_aim.degrees, value.earlier_aim.power),
+)
 
-pub fn place_of(event: PointerEvent) -> Vector {
-  Vector { x: event.x - event.width / 2.0, y: event.y - event.height / 2.0 } * (size / event.width)
-}
-
-pub fn grab(event: PointerEvent) {
-  if event.button != 0 or not game.can_aim or @drag is not none { return }
+fn grab(hand: Vector) {
+  if not game.can_aim { return }
   game.seek(game.attempt.end_time())
-  sling = Sling(place_of(event), puck_of(game.pucks, :gus).position)
-  @drag = Drag { pointer: event.id, sling, earlier_aim: game.aim }
+  sling = Sling(hand, puck_of(game.pucks, :gus).position)
+  @drag.hold(Pull { sling, earlier_aim: game.aim })
 }
 
-pub fn pull(event: PointerEvent) {
-  held = @drag else return
-  if held.pointer != event.id { return }
-  sling = Sling { ..held.sling, hand: place_of(event) }
+fn pull(hand: Vector) {
+  held = @drag.held else return
+  sling = Sling { ..held.sling, hand }
   aim = sling.aim() else held.earlier_aim
   game.set_aim(aim.degrees, aim.power)
-  @drag = Drag { ..held, sling, is_pulled: sling.aim() is not none }
-}
-
-pub fn let_go(event: PointerEvent) {
-  held = @drag else return
-  if held.pointer != event.id { return }
-  @drag = none
-  if held.is_pulled { game.shoot() }
-}
-
-pub fn call_off() {
-  held = @drag.take() else return
-  game.set_aim(held.earlier_aim.degrees, held.earlier_aim.power)
+  @drag.hold(Pull { ..held, sling, is_pulled: sling.aim() is not none })
 }
 
 // A drag doesn't outlive the shot that it was aiming, as when a key takes that shot.
 task drop_stale_drag {
   restart on game.attempt
 
-  @drag = none
-}
-
-task call_off_on_blur {
-  loop {
-    await Window.wait_for(["blur"])
-    call_off()
-  }
+  @drag.drop()
 }
 
 live guide = guide_to(game.attempt.slide_for(game.aim))
@@ -95,7 +77,7 @@ pub view Arrows() {
         d="M{point(parting.from)} L{point(parting.to)}"
       />
     }
-    if @drag is some(held) and held.is_pulled {
+    if @drag.held is some(held) and held.is_pulled {
       <path class="band" d="M{point(held.sling.anchor)} L{point(held.sling.hand)}"/>
       <circle class="hand" transform="translate({point(held.sling.hand)})" r="10"/>
     }

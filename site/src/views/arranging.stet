@@ -4,7 +4,7 @@ import ../rules/people { Person }
 import ../rules/physics { Puck }
 import ../rules/vector { Vector }
 import ../workshop
-import ./aiming
+import ./dragging { hand_of, one_drag }
 import ./scenery { house_of, point, size }
 
 // On a phone a puck is smaller than a finger, so a press takes whoever is nearest within this.
@@ -14,9 +14,10 @@ const grasp = 65.0
 const wobble = 5.0
 
 // Nothing is edited until the drop. `hand` is none until the press has become a drag.
-data Drag { pointer: Int, person: Person, start: Vector, hand: Vector? = none }
+pub data Grip { person: Person, start: Vector, hand: Vector? = none }
 
-var drag: Drag? = none
+pub live drag =
+  one_drag<Grip>(on.grab: grab(hand_of(value)), on.move: carry(value), on.let_go: put_down(value))
 
 fn doorstep(person: Person) -> Vector { house_of(person) + Vector { y: 14.0 } }
 
@@ -25,11 +26,11 @@ fn spot_of(person: Person) -> Vector {
 }
 
 // Whoever is being dragged, and where they've got to.
-live carried: Puck? = if @drag is some(held) and held.hand is some(hand) {
-  Puck { person: held.person, position: spot_of(held.person) + hand - held.start }
-} else {
-  none
+fn Grip.carried(self) -> Puck? {
+  Puck { person: @person, position: spot_of(@person) + (try @hand) - @start }
 }
+
+live carried: Puck? = @drag.held?.carried()
 
 fn is_out(person: Person) -> Bool {
   workshop.draft.layout.place_of(person) is not none or @carried?.person == person
@@ -46,28 +47,22 @@ pub live at_home = Person.all
 
 fn is_home(puck: Puck) -> Bool { (puck.position - doorstep(puck.person)).length() <= grasp }
 
-pub fn grab(event: PointerEvent) {
-  if event.button != 0 or @drag is not none { return }
-  start = aiming.place_of(event)
+fn grab(start: Vector) {
   person = Person.all.min_by(person => (spot_of(person) - start).length()) else return
   if (spot_of(person) - start).length() > grasp { return }
   if person != :gus { workshop.choose(person) }
-  @drag = Drag { pointer: event.id, person, start }
+  @drag.hold(Grip { person, start })
 }
 
-pub fn carry(event: PointerEvent) {
-  held = @drag else return
-  if held.pointer != event.id { return }
-  hand = aiming.place_of(event)
+fn carry(event: PointerEvent) {
+  held = @drag.held else return
+  hand = hand_of(event)
   if held.hand is none and (hand - held.start).length() < wobble * size / event.width { return }
-  @drag = Drag { ..held, hand }
+  @drag.hold(Grip { ..held, hand })
 }
 
-pub fn let_go(event: PointerEvent) {
-  if @drag?.pointer != event.id { return }
-  dropped = copy @carried
-  @drag = none
-  puck = dropped else return
+fn put_down(grip: Grip) {
+  puck = grip.carried() else return
   if is_home(puck) {
     workshop.apply(:street, :remove(puck.person))
   } else {
@@ -75,20 +70,11 @@ pub fn let_go(event: PointerEvent) {
   }
 }
 
-pub fn call_off() { @drag = none }
-
 // A drag doesn't outlive the street that it began on, as when another tab edits it.
 task drop_stale_drag {
   restart on workshop.id, workshop.draft.layout
 
-  call_off()
-}
-
-task call_off_on_blur {
-  loop {
-    await Window.wait_for(["blur"])
-    call_off()
-  }
+  @drag.drop()
 }
 
 // This goes under the pucks. During a drag, it shows the two places where one can be dropped.

@@ -8,6 +8,7 @@ import ../rules/tracks { Track, tracks_before }
 import ../workshop
 import ./aiming { Arrows, Route }
 import ./arranging { Bounds }
+import ./dragging { one_drag }
 import ./face { Face, mood_name }
 import ./remarks { Remarks }
 import ./scenery { Scenery, point, size }
@@ -16,19 +17,7 @@ pub view Board() {
   live green = Person.all.filter(person => mood_after(game.changes, person) == :green)
   live is_aiming = game.can_aim and game.is_up_to_date
 
-  <svg
-    id="board"
-    class="board"
-    viewBox="{-size / 2.0} {-size / 2.0} {size} {size}"
-    role="group"
-    aria-label="The cul-de-sac"
-    class.ready={game.can_aim}
-    on.pointerdown={aiming.grab(event)}
-    on.pointermove={aiming.pull(event)}
-    on.pointerup={aiming.let_go(event)}
-    on.pointercancel={aiming.call_off()}
-  >
-    <g aria-hidden="true"><Scenery green={@green}/></g>
+  <Frame drag={aiming.drag} is_ready={game.can_aim} green={@green}>
     <Tracks/>
     if @is_aiming { <Route/> }
     for puck in game.pucks {
@@ -39,25 +28,15 @@ pub view Board() {
       <NameTag puck={puck} goal={game.attempt.puzzle.goal} ruling={game.ruling}/>
     }
     <Remarks/>
-  </svg>
+  </Frame>
 }
 
 // The street that's being built in the workshop.
 pub view DraftBoard() {
   live goal = workshop.draft.layout.goal()
 
-  <svg
-    class="board ready"
-    viewBox="{-size / 2.0} {-size / 2.0} {size} {size}"
-    role="group"
-    aria-label="The cul-de-sac"
-    on.pointerdown={arranging.grab(event)}
-    on.pointermove={arranging.carry(event)}
-    on.pointerup={arranging.let_go(event)}
-    on.pointercancel={arranging.call_off()}
-  >
+  <Frame drag={arranging.drag} is_ready green={[:gus]}>
     <g aria-hidden="true">
-      <Scenery green={[:gus]}/>
       for puck in arranging.at_home {
         <g class="at-home" transform="translate({point(puck.position)})">
           <Face person={puck.person} mood={:content}/>
@@ -69,6 +48,25 @@ pub view DraftBoard() {
     for puck in arranging.pucks {
       <NameTag puck={puck} goal={@goal} ruling={@goal.judge([])}/>
     }
+  </Frame>
+}
+
+// The empty street, on which `drag` follows the pointer. Those in `green` have green lawns.
+view Frame<T: Copy + Owned>(drag: one_drag<T>, is_ready: Bool, green: [Person], children: view()) {
+  <svg
+    id="board"
+    class="board"
+    viewBox="{-size / 2.0} {-size / 2.0} {size} {size}"
+    role="group"
+    aria-label="The cul-de-sac"
+    class.ready={is_ready}
+    on.pointerdown={drag.press(event)}
+    on.pointermove={drag.move(event)}
+    on.pointerup={drag.lift(event)}
+    on.pointercancel={drag.call_off()}
+  >
+    <g aria-hidden="true"><Scenery green={green}/></g>
+    children()
   </svg>
 }
 
