@@ -16,7 +16,7 @@ import ./views/grapevine { Grapevine, row_height_in_rems }
 import ./views/help { Help }
 import ./views/picker { Picker }
 import ./views/replay { Replay }
-import ./views/tools { Heading, Reason, Tools }
+import ./views/tools { Heading, Notice, Tools }
 import ./views/unopened { DamagedLink, DamagedPuzzle, Unread }
 import ./views/verdict { Verdict }
 import ./workshop
@@ -118,7 +118,7 @@ view Workshop(id: Str) {
       if workshop.draft.layout.places.is_empty() {
         <p class="prompt">"Drag a neighbor onto the street"</p>
       }
-      <Reason part={:street}/>
+      <Notice part={:street}/>
     </div>
     <div class="side"><Tools/></div>
   </main>

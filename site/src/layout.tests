@@ -272,6 +272,16 @@ test "the reason why a chain is refused comes into view, each time" {
   screen.expect_wholly_shown("[role=alert]#reason")
 }
 
+test "the reason why an edit is refused comes into view" {
+  set_time_limit(120s)
+  screen = open_saved(fullest([:ada], "W"), "/?workshop=1")
+  for button in ["Spare Ada", "Spare Grandma"] {
+    screen.tab.scroll_by(css(".board"), 0.0, -2000.0)
+    screen.tab.tap(button)
+    screen.expect_wholly_shown("[role=alert]#reason")
+  }
+}
+
 test "the fullest workshop fits any window, and its last field can be reached" {
   set_time_limit(180s)
   var screen = open_saved(fullest([:ada], "W"), "/?workshop=1")

@@ -1,6 +1,7 @@
 // The button that makes what happened in a trial its goal.
 import ../game
 import ../rules/wording
+import ./reason { Reason }
 
 // A refusal lasts only until a shot is taken or taken back.
 pub view Adopting() {
@@ -9,11 +10,12 @@ pub view Adopting() {
 
 view Offer() {
   var reason: Text? = none
+  var tries = 0
 
   fn adopt() {
     game.adopt() catch refusal {
       @reason = wording.reason_for(refusal)
-      Window.scroll_into_view("reason")
+      @tries += 1
       return
     }
 
@@ -21,7 +23,5 @@ view Offer() {
   }
 
   <button class="adopt" on.click={adopt()}>"Make this the goal"</button>
-  if @reason is some(reason) {
-    <p id="reason" class="alert danger" role="alert">{reason}</p>
-  }
+  if @reason is some(reason) { <Reason text={reason} tries={@tries}/> }
 }

@@ -15,7 +15,6 @@
 .tool :global(button:not(.plain, .ghost, li > *)) { border: var(--button-border) }
 
 h3 { margin: 0; font: 700 1.05rem var(--font-heading) }
-.alert { margin: 0; padding: 0.4rem 0.6rem }
 label { gap: 0.1rem; font-size: 0.8rem }
 input, textarea { width: 100%; min-width: 0; font-size: 1rem }
 

@@ -9,6 +9,7 @@ import ../workshop { Part }
 import ./brief { Masthead }
 import ./listing { Listing }
 import ./placing { Placing }
+import ./reason { Reason }
 import ./sharing { Sharing }
 
 pub view Heading(id: Str) {
@@ -57,19 +58,13 @@ view Panel(part: Part, title: Str, children: view()) {
   <section class="panel tool tool-{part.name}" aria-label={title}>
     <h3>{title}</h3>
     children()
-    <Reason part={part}/>
+    <Notice part={part}/>
   </section>
 }
 
-// Why an edit in this part was refused.
-pub view Reason(part: Part) {
-  task bring_into_view {
-    restart on workshop.notice
-
-    if workshop.notice?.part == part { Window.scroll_into_view("reason") }
-  }
-
+// Why the latest edit was refused, if this part asked for it.
+pub view Notice(part: Part) {
   if workshop.notice is some(notice) and notice.part == part {
-    <p id="reason" class="alert danger reason-{part.name}" role="alert">{notice.reason}</p>
+    <Reason class="reason-{part.name}" text={notice.reason}/>
   }
 }
