@@ -83,7 +83,6 @@ fn Model.make(edit self, move: Move, tab: BrowserTab) {
     }
     :shoot_as_shown => if is_open {
       playing.shoot_as_shown(tab)
-      wait(4s)
       is_on_course = @aims.size < @puzzle.solution.size and @puzzle.solution.starts_with(@aims)
       @keep(@puzzle.solution[..if is_on_course { @aims.size + 1 } else { 1 }])
     }

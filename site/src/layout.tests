@@ -1,11 +1,11 @@
 // What's in view, without scrolling, in a window that's wider than it is tall.
 import json
-import test_tabs { BoundingBox, BrowserTab, css, open_blank_tab, wait }
+import test_tabs { BoundingBox, BrowserTab, css, wait }
 
 import ./making { caption }
-import ./playing { aim_of, shoot, shoot_as_shown, verdict }
+import ./opening { open_page }
+import ./playing { aim_of, shoot, start_shot, start_shot_as_shown, verdict }
 import ./rules/building { drafted, fullest, put, the_rattle }
-import ./rules/draft { Draft }
 import ./rules/link
 import ./rules/people { Person }
 
@@ -14,12 +14,18 @@ with test_tabs
 data Screen { tab: BrowserTab, width: Int, height: Int }
 
 // A touch screen gets bigger buttons, which take more room.
-fn open_in(width: Int, height: Int, address: Str, has_touch: Bool = false) -> Screen {
-  tab = open_blank_tab()
-  if has_touch { tab.add_touch_screen() }
-  tab.resize(width, height)
-  tab.visit(address)
-  Screen { tab, width, height }
+fn open_in(
+  width: Int,
+  height: Int,
+  address: Str,
+  saved: [Str] = [],
+  has_touch: Bool = false,
+) -> Screen {
+  Screen {
+    tab: open_page(address, saved: saved, window: (width, height), has_touch: has_touch),
+    width,
+    height,
+  }
 }
 
 // Everything that these match is wholly in the window, and none of it overlaps or has scrolled
@@ -120,7 +126,7 @@ test "a verdict or another puzzle comes into view, wherever the page was scrolle
   set_time_limit(180s)
   (width, height) = each((640, 360), (1280, 400))
   screen = open_in(width, height, "/?puzzle=9")
-  shoot_as_shown(screen.tab)
+  start_shot_as_shown(screen.tab)
   wait(1s)
   screen.scroll_down()
   wait(4s)
@@ -164,13 +170,6 @@ test "an upright phone has the story, the order, the street, Shoot and the diagr
   }
 }
 
-fn open_saved(draft: Draft, address: Str) -> Screen {
-  screen = open_in(640, 360, "/", has_touch: true)
-  screen.tab.store_file("green-with-envy-puzzles/1", json.encode(draft).bytes)
-  screen.tab.visit(address)
-  screen
-}
-
 const upright_windows: List<(Int, Int)> = [(320, 568), (390, 844), (768, 1024)]
 
 fn Screen.expect_upright_fit(edit self, selectors: Str) {
@@ -204,7 +203,7 @@ test "a trial opens in view in any window, however its entries are divided" {
   (in_order, spared) = each((1, 7), (4, 4), (8, 0), (6, 1), (5, 1), (3, 2), (1, 3))
   var draft = fullest(people[..in_order], "W")
   for person in people[in_order + spared..] { draft.apply(:stop_sparing(person)) }
-  var screen = open_saved(draft, "/?try=1")
+  var screen = open_in(640, 360, "/?try=1", saved: [json.encode(draft)], has_touch: true)
   expect screen.tab.count(css(".goal li")) == in_order + spared
   for (width, height) in wide_windows {
     screen.resize(width, height)
@@ -217,7 +216,8 @@ test "a trial opens in view in any window, however its entries are divided" {
 
 test "a trial's win shows the link, in any window" {
   set_time_limit(120s)
-  var screen = open_saved(fullest([:ada], "W"), "/?try=1")
+  draft = fullest([:ada], "W")
+  var screen = open_in(640, 360, "/?try=1", saved: [json.encode(draft)], has_touch: true)
   shoot(screen.tab, 0.0, 10)
   for (width, height) in wide_windows {
     screen.resize(width, height)
@@ -242,7 +242,8 @@ test "a tap makes what happened the goal, and brings its link into view" {
   set_time_limit(180s)
 
   // One shot leaves these open, won and lost.
-  var screen = open_saved(fullest(each([:ada, :ben], [:ada], [:ben, :ada]), "W"), "/?try=1")
+  draft = fullest(each([:ada, :ben], [:ada], [:ben, :ada]), "W")
+  var screen = open_in(640, 360, "/?try=1", saved: [json.encode(draft)], has_touch: true)
   shoot(screen.tab, 0.0, 10)
   for (width, height) in wide_windows + upright_windows {
     screen.resize(width, height)
@@ -259,7 +260,7 @@ test "a tap makes what happened the goal, and brings its link into view" {
 
 test "the reason why a chain is refused comes into view, each time" {
   set_time_limit(120s)
-  var screen = open_saved(the_rattle(), "/?try=1")
+  var screen = open_in(640, 360, "/?try=1", saved: [json.encode(the_rattle())], has_touch: true)
   (width, height) = each((320, 568), (640, 360))
   screen.resize(width, height)
   shoot(screen.tab, 0.0, 95)
@@ -274,7 +275,8 @@ test "the reason why a chain is refused comes into view, each time" {
 
 test "the reason why an edit is refused comes into view" {
   set_time_limit(120s)
-  screen = open_saved(fullest([:ada], "W"), "/?workshop=1")
+  draft = fullest([:ada], "W")
+  screen = open_in(640, 360, "/?workshop=1", saved: [json.encode(draft)], has_touch: true)
   for button in ["Spare Ada", "Spare Grandma"] {
     screen.tab.scroll_by(css(".board"), 0.0, -2000.0)
     screen.tab.tap(button)
@@ -284,7 +286,8 @@ test "the reason why an edit is refused comes into view" {
 
 test "the fullest workshop fits any window, and its last field can be reached" {
   set_time_limit(180s)
-  var screen = open_saved(fullest([:ada], "W"), "/?workshop=1")
+  draft = fullest([:ada], "W")
+  var screen = open_in(640, 360, "/?workshop=1", saved: [json.encode(draft)], has_touch: true)
   for (width, height) in wide_windows {
     screen.resize(width, height)
     screen.tab.focus("Try it")
@@ -336,7 +339,7 @@ test "a long story and a refusal leave room for the diagram on a tablet" {
       + "HER OUT OF IT ALL."
   )
 
-  var screen = open_saved(draft, "/?try=1")
+  var screen = open_in(640, 360, "/?try=1", saved: [json.encode(draft)], has_touch: true)
   screen.resize(1024, each(768, 1366))
   shoot(screen.tab, 0.0, 100)
   screen.tab.tap("Make this the goal")
@@ -359,7 +362,7 @@ test "the diagram has room for three rows in any window, whatever is above it" {
 
   var draft = fullest(order, word)
   for change in [put(:ada, 0, 244), put(:grandma, 0, 180)] { draft.apply(change) }
-  var screen = open_saved(draft, "/?try=1")
+  var screen = open_in(640, 360, "/?try=1", saved: [json.encode(draft)], has_touch: true)
   screen.expect_diagram_in_any_window()
   shoot(screen.tab, 0.0, power)
   if power == 95 { screen.tab.tap("Make this the goal") }
@@ -377,11 +380,10 @@ fn Screen.expect_diagram_in_any_window(edit self) {
 
 test "a verdict comes into view on a tablet that was scrolled to the diagram" {
   set_time_limit(120s)
-  var screen = open_saved(fullest([:ada], "W"), "/?try=1")
+  draft = fullest([:ada], "W")
+  var screen = open_in(640, 360, "/?try=1", saved: [json.encode(draft)], has_touch: true)
   screen.resize(1024, 700)
-  screen.tab.set_frame_rate(10)
-  screen.tab.type("Power", "10")
-  screen.tab.click("Shoot")
+  start_shot(screen.tab, 0.0, 10)
   screen.tab.scroll_by(css(".shots-left"), 0.0, 2000.0)
   top = screen.tab.bounding_box(css(".side")).y
   expect screen.tab.bounding_box(css(".shot")).y < top

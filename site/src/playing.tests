@@ -1,13 +1,32 @@
 // Steps and questions that the page tests share.
 import test_tabs { BrowserTab, css, wait }
 
-// Takes a shot with the sliders, and waits for the pucks to stop. A low frame rate saves time, and
-// makes no difference to a shot.
+// These two take a shot, with the sliders or the light bulb, and wait for the pucks to stop.
 pub fn shoot(tab: BrowserTab, degrees: F64, power: Int) {
+  start_shot(tab, degrees, power)
+  finish_shot(tab)
+}
+
+pub fn shoot_as_shown(tab: BrowserTab) {
+  start_shot_as_shown(tab)
+  finish_shot(tab)
+}
+
+// These two leave the pucks moving. A low frame rate saves time, and makes no difference to a shot.
+pub fn start_shot(tab: BrowserTab, degrees: F64, power: Int) {
   tab.set_frame_rate(10)
   tab.type("Direction", "{degrees}")
   tab.type("Power", "{power}")
   tab.click("Shoot")
+}
+
+pub fn start_shot_as_shown(tab: BrowserTab) {
+  tab.set_frame_rate(10)
+  tab.click("Show me how")
+  tab.click("Shoot")
+}
+
+fn finish_shot(tab: BrowserTab) {
   wait(4s)
   tab.set_frame_rate(60)
 }
@@ -37,10 +56,4 @@ pub fn best(tab: BrowserTab) -> Text? {
 pub fn steps(tab: BrowserTab) -> List<Text> {
   (headlines, details) = (tab.texts(css(".vine li b")), tab.texts(css(".vine li small")))
   List.filled_by(headlines.size - 1, row => "{headlines[row + 1]}: {details[row + 1]}")
-}
-
-pub fn shoot_as_shown(tab: BrowserTab) {
-  tab.set_frame_rate(10)
-  tab.click("Show me how")
-  tab.click("Shoot")
 }

@@ -4,7 +4,8 @@ import ./making {
   add_to_order, build_the_line, caption, link, my_puzzles, on_street, open_workshop, shoot_up,
   start_puzzle, type_place,
 }
-import ./playing { verdict }
+import ./opening { open_page, saved_text }
+import ./playing { start_shot, verdict }
 import ./rules/building { line_as_sent }
 
 with test_tabs
@@ -14,13 +15,6 @@ fn delete_in(tab: BrowserTab, title: Str, answer: Str) {
   tab.click("Delete {title}")
   tab.click(answer)
   tab.click("Close")
-}
-
-fn with_saved(puzzles: [(Str, Str)]) -> BrowserTab {
-  tab = open_tab("/")
-  for (id, text) in puzzles { tab.store_file("green-with-envy-puzzles/{id}", text.bytes) }
-  tab.reload()
-  tab
 }
 
 test "a puzzle is saved from its first edit, and a refused edit isn't one" {
@@ -65,21 +59,20 @@ test "deleting one puzzle asks first, and leaves the others and their links" {
 test "a puzzle that's damaged in storage costs no other, and is kept until it's deleted" {
   set_time_limit(120s)
   broken = each(line_as_sent.first_bytes(99), line_as_sent.replace(`"y":-100`, `"y":50`))
-  tab = with_saved([("1", line_as_sent), ("2", broken)])
+  tab = open_page("/", saved: [line_as_sent, broken])
   expect my_puzzles(tab) == ["Damaged puzzle: Can’t be read", "My street: Par 2"]
   tab.visit("/?try=2")
   expect tab.texts(css("h2")) == ["This puzzle is damaged"] and tab.address() == "/?workshop=2"
   tab.visit("/?workshop=1")
   tab.type("Title", "Sound")
-  expect tab.stored_file("green-with-envy-puzzles/2")?.text() == broken
+  expect saved_text(tab, 2) == broken
   delete_in(tab, "Damaged puzzle", "Delete")
   tab.reload()
   expect my_puzzles(tab) == ["Sound: Par 2"]
 }
 
 test "deleting the damaged puzzle that's open leaves an empty workshop" {
-  tab = with_saved([("1", "junk")])
-  tab.visit("/?workshop=1")
+  tab = open_page("/?workshop=1", saved: ["junk"])
   expect tab.texts(css("h2")) == ["This puzzle is damaged"]
   delete_in(tab, "Damaged puzzle", "Delete")
   expect on_street(tab) == ["Gus"] and tab.address() == "/?workshop=1"
@@ -87,36 +80,28 @@ test "deleting the damaged puzzle that's open leaves an empty workshop" {
 
 test "a saved win that doesn't win gives no par or link" {
   set_time_limit(120s)
-  tab = with_saved([("1", line_as_sent.replace(`"power":15`, `"power":5`))])
-  tab.visit("/?workshop=1")
+  tab = open_page("/?workshop=1", saved: [line_as_sent.replace(`"power":15`, `"power":5`)])
   expect link(tab) is none and my_puzzles(tab) == ["My street: Not won yet"]
 }
 
 test "a link, whole or damaged, leaves the saved puzzles as they were" {
   set_time_limit(120s)
-  tab = with_saved([("1", line_as_sent)])
-  tab.visit("/?workshop=1")
+  tab = open_page("/?workshop=1", saved: [line_as_sent])
   sent = link(tab) else ""
   for cut in [0, 1, 10] {
     tab.visit(sent[..sent.size - cut])
     expect my_puzzles(tab) == ["My street: Par 2"]
   }
 
-  expect tab.stored_file("green-with-envy-puzzles/1")?.text() == line_as_sent
+  expect saved_text(tab, 1) == line_as_sent
 }
 
 test "two tabs that win their own puzzles at the same time both keep their wins" {
   set_time_limit(120s)
   unwon = line_as_sent.cut_text(`"shots"`).0 + `"shots":[]}`
-  one = with_saved([("1", unwon), ("2", unwon)])
-  one.visit("/?try=1")
+  one = open_page("/?try=1", saved: [unwon, unwon])
   other = open_tab("/?try=2")
-  for tab in [one, other] {
-    tab.set_frame_rate(10)
-    tab.type("Power", "30")
-    tab.click("Shoot")
-  }
-
+  for tab in [one, other] { start_shot(tab, 0.0, 30) }
   wait(4s)
   one.reload()
   expect my_puzzles(one) == ["My street: Par 1", "My street: Par 1"]

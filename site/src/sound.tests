@@ -1,6 +1,6 @@
 import test_tabs { open_tab, wait }
 
-import ./playing { shoot, shoot_as_shown, verdict }
+import ./playing { shoot, start_shot_as_shown, verdict }
 
 with test_tabs
 
@@ -31,7 +31,7 @@ test "a win and its replay play no note with Sound off, and play notes with it o
 test "turning Sound off silences the rest of a shot, and the shots after a reload"
     with Speaker = Listener {} {
   tab = open_tab("/?puzzle=8")
-  shoot_as_shown(tab)
+  start_shot_as_shown(tab)
   tab.click("Sound")
   wait(4s)
   tab.reload()

@@ -1,6 +1,6 @@
 import test_tabs { BrowserTab, css, open_blank_tab, open_tab, wait }
 
-import ./playing { best, shoot, shoot_as_shown, title, verdict }
+import ./playing { best, shoot, start_shot_as_shown, title, verdict }
 
 with test_tabs
 
@@ -99,7 +99,7 @@ test "a win saves just the stars that it earned, and a loss saves none" {
 test "two tabs that win at the same time both keep their stars" {
   set_time_limit(120s)
   (one, other) = (open_tab("/?puzzle=1"), open_tab("/?puzzle=2"))
-  for tab in [one, other] { shoot_as_shown(tab) }
+  for tab in [one, other] { start_shot_as_shown(tab) }
 
   wait(4s)
   one.click("Puzzles")

@@ -7,6 +7,7 @@ import ./making {
   add_to_order, build_the_line, caption, link, my_puzzles, open_workshop, order, shoot_up, spared,
   type_place,
 }
+import ./opening { open_page }
 import ./playing { best, place_of, shoot, steps, verdict }
 import ./rules/building { fullest, line_as_sent }
 
@@ -241,9 +242,7 @@ test "the longest link opens, and has under 3,000 characters" {
 
   // JSON spends six bytes on this character.
   longest = fullest([:ada], "\u{1}")
-  maker = open_tab("/")
-  maker.store_file("green-with-envy-puzzles/1", json.encode(longest).bytes)
-  maker.visit("/?workshop=1")
+  maker = open_page("/?workshop=1", saved: [json.encode(longest)])
   sent = link(maker) else ""
   expect sent.size < 3000
   expect caption(open_tab(sent, browser: "friend")) == "Shared puzzle · Par 1"

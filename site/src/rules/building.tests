@@ -19,11 +19,13 @@ pub fn drafted(edits: [Edit]) -> Draft {
 
 pub fn built(edits: [Edit]) -> Layout { drafted(edits).layout }
 
+// The line's places, with any goal.
+pub fn line_with(goal: [Edit]) -> Draft {
+  drafted([put(:ada, 0, 100), put(:ben, 0, -100), put(:cleo, 150, 0)] + goal)
+}
+
 pub fn the_line() -> Draft {
-  drafted([
-    put(:ada, 0, 100), put(:ben, 0, -100), put(:cleo, 150, 0), :add_to_order(:ada),
-    :add_to_order(:ben), :spare(:cleo),
-  ])
+  line_with([:add_to_order(:ada), :add_to_order(:ben), :spare(:cleo)])
 }
 
 // Each of these wins the line.

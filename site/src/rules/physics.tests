@@ -1,10 +1,10 @@
 import random
 
-fn still(person: Person, x: F64, y: F64) -> Puck { Puck { person, position: Vector { x, y } } }
+import ./puzzle { stand }
 
 // A puck that's about to travel this far across and down.
 fn moving(person: Person, x: F64, y: F64, across: F64, down: F64) -> Puck {
-  Puck { ..still(person, x, y), velocity: Vector { x: across, y: down } / F64(ticks_per_slide) }
+  Puck { ..stand(person, x, y), velocity: Vector { x: across, y: down } / F64(ticks_per_slide) }
 }
 
 fn gus(x: F64, y: F64, across: F64, down: F64) -> Puck { moving(:gus, x, y, across, down) }
@@ -14,19 +14,19 @@ fn rests_at(done: Slide, person: Person, x: F64, y: F64) -> Bool {
 }
 
 test "a puck that's hit head on takes over the rest of the journey" {
-  done = slide([gus(0.0, 200.0, 0.0, -300.0), still(:ada, 0.0, 46.0)])
+  done = slide([gus(0.0, 200.0, 0.0, -300.0), stand(:ada, 0.0, 46.0)])
   expect done.impacts == [Impact { tick: 333_333, person: :gus, obstacle: :neighbor(:ada) }]
   expect rests_at(done, :gus, 0.0, 100.0) and rests_at(done, :ada, 0.0, -154.0)
 }
 
 test "a glancing blow sends two pucks off at a right angle" {
   // They touch along a 3-4-5 triangle, with 100 still to travel.
-  done = slide([gus(0.0, 100.0, 0.0, -200.0), still(:ada, 32.4, -43.2)])
+  done = slide([gus(0.0, 100.0, 0.0, -200.0), stand(:ada, 32.4, -43.2)])
   expect rests_at(done, :ada, 32.4 + 48.0, -43.2 - 64.0) and rests_at(done, :gus, -48.0, -36.0)
 }
 
 test "Grandma doesn't budge" {
-  done = slide([gus(0.0, 154.0, 0.0, -150.0), still(:grandma, 0.0, 0.0)])
+  done = slide([gus(0.0, 154.0, 0.0, -150.0), stand(:grandma, 0.0, 0.0)])
   expect rests_at(done, :grandma, 0.0, 0.0) and rests_at(done, :gus, 0.0, 104.0)
 }
 
@@ -47,8 +47,8 @@ test "in a dead heat the lower house number goes first, on either side" {
   side = each(-1.0, 1.0)
   pucks = [
     gus(0.0, 200.0, 0.0, -300.0),
-    still(:ben, side * 30.0, 0.0),
-    still(:ada, side * -30.0, 0.0),
+    stand(:ben, side * 30.0, 0.0),
+    stand(:ada, side * -30.0, 0.0),
   ]
   tied = Frame { tick: 0, pucks }.coming_impacts()
   expect tied.size == 2 and tied[0].tick == tied[1].tick
@@ -59,9 +59,9 @@ test "of two collisions at once, the one with the lowest house number of all goe
   // Houses 1 and 4 meet just as 2 and 3 do.
   done = slide([
     moving(:ben, 100.0, 100.0, 0.0, -150.0),
-    still(:ada, 100.0, -54.0),
+    stand(:ada, 100.0, -54.0),
     moving(:cleo, -100.0, 100.0, 0.0, -150.0),
-    still(:gus, -100.0, -54.0),
+    stand(:gus, -100.0, -54.0),
   ])
 
   expect done.impacts == [
@@ -74,7 +74,7 @@ test "in a tie a wall comes after a person, but before those with higher house n
   // After 100 units, Gus reaches both the barrier and Iris, and Ada reaches Ben.
   done = slide([
     moving(:ada, 0.0, 0.0, 0.0, -150.0),
-    still(:ben, 0.0, -154.0),
+    stand(:ben, 0.0, -154.0),
     gus(-20.0, 293.0, 0.0, 150.0),
     moving(:iris, 44.0, 293.0, -15.0, 150.0),
   ])
@@ -88,7 +88,7 @@ test "in a tie a wall comes after a person, but before those with higher house n
 }
 
 test "a row of touching pucks passes a blow along in order" {
-  row = [still(:ada, 0.0, -108.0), still(:ben, 0.0, -54.0), still(:cleo, 0.0, 0.0)]
+  row = [stand(:ada, 0.0, -108.0), stand(:ben, 0.0, -54.0), stand(:cleo, 0.0, 0.0)]
   done = slide(row + [gus(0.0, 154.0, 0.0, -200.0)])
   expect done.impacts.map(impact => (impact.person, impact.obstacle))
     == [(:gus, :neighbor(:cleo)), (:ben, :neighbor(:cleo)), (:ada, :neighbor(:ben))]

@@ -4,25 +4,13 @@ import test_tabs { BrowserTab, becomes_true, css, open_tab, wait }
 import ../making {
   add_to_order, caption, link, my_puzzles, order, refusal, shoot_up, spared, type_place,
 }
+import ../opening { open_page, saved_text }
 import ../playing { aim_of, best, place_of, shoot, steps, verdict }
-import ../rules/building { drafted, line_as_sent, put, the_line, the_rattle }
-import ../rules/draft { Draft }
-import ../rules/layout { Edit }
+import ../rules/building { drafted, line_as_sent, line_with, put, the_line, the_rattle }
 
 with test_tabs
 
 const button = "Make this the goal"
-
-fn line_with(goal: [Edit]) -> Draft {
-  drafted([put(:ada, 0, 100), put(:ben, 0, -100), put(:cleo, 150, 0)] + goal)
-}
-
-fn open_trial(draft: Draft) -> BrowserTab {
-  tab = open_tab("/")
-  tab.store_file("green-with-envy-puzzles/1", json.encode(draft).bytes)
-  tab.visit("/?try=1")
-  tab
-}
 
 fn expect_workshop(tab: BrowserTab, in_order: [Str], to_spare: [Str], par: Int) {
   expect caption(tab) == "Workshop · Par {par}" and link(tab) is not none
@@ -35,7 +23,7 @@ test "a miss becomes the goal, is saved at once, and can be won from its link" {
   var draft = line_with([:add_to_order(:ben), :add_to_order(:ada), :spare(:cleo)])
   draft.set_title("Oops")
   draft.set_story("Not what I meant.")
-  tab = open_trial(draft)
+  tab = open_page("/?try=1", saved: [json.encode(draft)])
   shoot_up(tab, [30])
   expect verdict(tab)[0] == "Out of order" and tab.is_focused("Try again")
   tab.click(button)
@@ -57,7 +45,8 @@ test "a miss becomes the goal, is saved at once, and can be won from its link" {
 
 test "someone who turned is no longer spared" {
   set_time_limit(120s)
-  tab = open_trial(line_with([:add_to_order(:ada), :spare(:ben), :spare(:cleo)]))
+  draft = line_with([:add_to_order(:ada), :spare(:ben), :spare(:cleo)])
+  tab = open_page("/?try=1", saved: [json.encode(draft)])
   shoot_up(tab, [30])
   expect verdict(tab)[0] == "Poor Ben"
   tab.click(button)
@@ -66,7 +55,8 @@ test "someone who turned is no longer spared" {
 
 test "it's offered once someone has turned and the pucks have stopped, and forgets a shot taken back" {
   set_time_limit(120s)
-  tab = open_trial(line_with([:add_to_order(:cleo)]))
+  draft = line_with([:add_to_order(:cleo)])
+  tab = open_page("/?try=1", saved: [json.encode(draft)])
   expect not tab.is_visible(button)
   shoot_up(tab, [5])
   expect not tab.is_visible(button)
@@ -88,7 +78,8 @@ test "it's offered once someone has turned and the pucks have stopped, and forge
 
 test "repeats count and cures don't, wherever the replay has got to" {
   set_time_limit(120s)
-  tab = open_trial(drafted([put(:ada, 0, 100), put(:grandma, 0, -100), :add_to_order(:ada)]))
+  draft = drafted([put(:ada, 0, 100), put(:grandma, 0, -100), :add_to_order(:ada)])
+  tab = open_page("/?try=1", saved: [json.encode(draft)])
   shoot_up(tab, [35])
   expect verdict(tab)[0] == "Once too often"
   tab.type("Wind through the shots", "0")
@@ -99,7 +90,8 @@ test "repeats count and cures don't, wherever the replay has got to" {
 
 test "being tempted adds no entry" {
   set_time_limit(120s)
-  tab = open_trial(drafted([put(:hank, 0, 100), :add_to_order(:hank)]))
+  draft = drafted([put(:hank, 0, 100), :add_to_order(:hank)])
+  tab = open_page("/?try=1", saved: [json.encode(draft)])
   shoot_up(tab, [10])
   expect steps(tab) == ["Hank was tempted: by Gus"] and not tab.is_visible(button)
   tab.click("Edit")
@@ -114,11 +106,12 @@ test "being tempted adds no entry" {
 
 test "four shots that ran out become a par of four, which the light bulb lines up" {
   set_time_limit(180s)
-  tab = open_trial(drafted([
+  draft = drafted([
     put(:ada, 0, 160), put(:ben, 0, 40), put(:cleo, 0, -80), put(:dev, 0, -200), put(:elsa, 150, 0),
     :add_to_order(:elsa),
-  ]))
+  ])
 
+  tab = open_page("/?try=1", saved: [json.encode(draft)])
   powers = [6, 5, 8, 12]
   shoot_up(tab, powers)
   expect verdict(tab)[0] == "Out of shots"
@@ -138,7 +131,7 @@ test "four shots that ran out become a par of four, which the light bulb lines u
 
 test "the same goal keeps a shorter win and its link, and a new goal gets a new link" {
   set_time_limit(180s)
-  tab = open_trial(the_line())
+  tab = open_page("/?try=1", saved: [json.encode(the_line())])
   shoot_up(tab, [30])
   first = link(tab) else ""
   tab.click("Try again")
@@ -158,7 +151,7 @@ test "the same goal keeps a shorter win and its link, and a new goal gets a new 
 
 test "a last shot that turned nobody isn't part of the win" {
   set_time_limit(120s)
-  tab = open_trial(the_line())
+  tab = open_page("/?try=1", saved: [json.encode(the_line())])
   shoot_up(tab, [10, 5])
   tab.click(button)
   expect_workshop(tab, ["Ada"], ["Cleo"], 1)
@@ -171,12 +164,12 @@ test "a chain that's too long is refused with the reason, and the attempt goes o
     draft.apply(change)
   }
 
-  tab = open_trial(draft)
+  tab = open_page("/?try=1", saved: [json.encode(draft)])
   shoot_up(tab, [85, 40])
   tab.click(button)
   expect refusal(tab) == "The order and those to be spared have 8 entries at most."
   expect tab.is_visible("2 shots left") and tab.is_focused(button)
-  expect tab.stored_file("green-with-envy-puzzles/1")?.text() == json.encode(draft)
+  expect saved_text(tab, 1) == json.encode(draft)
   tab.click("Take back")
   expect refusal(tab) == ""
   tab.click(button)
@@ -185,9 +178,7 @@ test "a chain that's too long is refused with the reason, and the attempt goes o
 
 test "a numbered puzzle doesn't offer it, and it changes no stars and no other puzzle" {
   set_time_limit(120s)
-  tab = open_trial(the_line())
-  tab.store_file("green-with-envy-puzzles/2", line_as_sent.bytes)
-  tab.visit("/?puzzle=1")
+  tab = open_page("/?puzzle=1", saved: [json.encode(the_line()), line_as_sent])
   shoot(tab, -15.0, 30)
   expect best(tab) == "3 of 3 stars" and not tab.is_visible(button)
   stars = tab.stored(:local, "green-with-envy")
@@ -195,13 +186,13 @@ test "a numbered puzzle doesn't offer it, and it changes no stars and no other p
   shoot_up(tab, [10])
   tab.click(button)
   expect my_puzzles(tab) == ["My street: Par 2", "My street: Par 1"]
-  expect tab.stored_file("green-with-envy-puzzles/2")?.text() == line_as_sent
+  expect saved_text(tab, 2) == line_as_sent
   expect tab.stored(:local, "green-with-envy") == stars
 }
 
 test "of two tabs that try one puzzle, the other starts over with the new goal" {
   set_time_limit(120s)
-  one = open_trial(the_line())
+  one = open_page("/?try=1", saved: [json.encode(the_line())])
   other = open_tab("/?try=1")
   shoot_up(one, [10])
   other.type("Power", "30")

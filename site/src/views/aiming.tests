@@ -1,5 +1,6 @@
-import test_tabs { BrowserTab, css, open_blank_tab, open_tab, wait }
+import test_tabs { BrowserTab, css, open_tab, wait }
 
+import ../opening { open_page }
 import ../playing { aim_of, greens }
 
 with test_tabs
@@ -84,10 +85,7 @@ test "a drag is over once Space has taken its shot" {
 }
 
 test "a finger can shoot, and a second finger doesn't interfere" {
-  tab = open_blank_tab()
-  tab.add_touch_screen()
-  tab.resize(390, 800)
-  tab.visit("/")
+  tab = open_page("/", window: (390, 800), has_touch: true)
   tab.finger_down(css(".board"), 200.0, 100.0)
   tab.finger_move(css(".board"), 200.0, 260.0)
   tab.finger_down(css(".board"), -200.0, 0.0, finger: 2)

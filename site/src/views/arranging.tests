@@ -1,9 +1,10 @@
-import test_tabs { BrowserTab, css, open_blank_tab, open_tab }
+import test_tabs { BrowserTab, css, open_tab }
 
 import ../making {
   build_the_line, caption, on_street, open_workshop, order, refusal, shoot_up, start_puzzle,
   type_place,
 }
+import ../opening { open_page }
 import ../playing { place_of }
 
 with test_tabs
@@ -94,10 +95,7 @@ test "a drag is called off when the window loses the focus, or another tab edits
 
 test "a finger drags on the narrowest phone, and a second finger or an interruption drops nobody" {
   set_time_limit(120s)
-  tab = open_blank_tab()
-  tab.add_touch_screen()
-  tab.resize(320, 568)
-  tab.visit("/")
+  tab = open_page("/", window: (320, 568), has_touch: true)
   start_puzzle(tab)
   tab.finger_down(css(".board"), 0.0, -370.0)
   tab.finger_move(css(".board"), 0.0, 0.0)

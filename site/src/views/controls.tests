@@ -1,4 +1,4 @@
-import test_tabs { css, open_tab, wait }
+import test_tabs { css, open_tab }
 
 import ../playing { aim_of, shoot, shoot_as_shown, verdict }
 
@@ -29,10 +29,6 @@ test "Show me how starts over after a stray shot, and then leads through both sh
   set_time_limit(120s)
   tab = open_tab("/?puzzle=10")
   shoot(tab, 0.0, 5)
-  for _ in 0..2 {
-    shoot_as_shown(tab)
-    wait(4s)
-  }
-
+  for _ in 0..2 { shoot_as_shown(tab) }
   expect verdict(tab) == ["Green with envy!", "Solved in 2 shots. Par is 2."]
 }

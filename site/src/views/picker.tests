@@ -1,12 +1,12 @@
 import test_tabs { css, open_tab, wait }
 
-import ../playing { place_of, shoot_as_shown, title, verdict }
+import ../playing { place_of, shoot_as_shown, start_shot_as_shown, title, verdict }
 
 with test_tabs
 
 test "changing puzzle in the middle of a winning shot abandons it" {
   tab = open_tab("/")
-  shoot_as_shown(tab)
+  start_shot_as_shown(tab)
   tab.click("Puzzles")
   tab.click(css("b", text: "6. Tea with Grandma"))
   wait(4s)
@@ -26,6 +26,5 @@ test "a surprise street comes back from its address, and can be won" {
   tab.reload()
   expect tab.texts(css(".goal .who")) == order
   shoot_as_shown(tab)
-  wait(4s)
   expect verdict(tab)[0] == "Green with envy!"
 }
