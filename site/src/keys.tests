@@ -102,13 +102,6 @@ test "Space does nothing once the attempt is over" {
   expect verdict(tab)[0] == "Poor Cleo" and place_of(tab, "gus") == "translate(0 260)"
 }
 
-test "an arrow key doesn't scroll the street off the top of a narrow window" {
-  tab = open_tab("/")
-  tab.resize(900, 700)
-  tab.press("left")
-  expect tab.bounding_box(css(".board")).y > -1.0
-}
-
 test "every key that aims brings the whole street into view, in any window" {
   set_time_limit(120s)
   (width, height) = each((320, 568), (640, 360), (900, 700), (932, 340), (1280, 600))

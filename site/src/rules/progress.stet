@@ -83,10 +83,7 @@ pub fn Progress.stars(self, choice: Choice) -> StarCount { @best.get(choice.key(
 pub fn Progress.record(edit self, choice: Choice, stars: StarCount) {
   claim @stars(choice) == max(old @stars(choice), stars)
 
-  // No star is ever taken away.
-  claim every other: Choice { @stars(other) >= old @stars(other) }
-
-  // Winning one puzzle earns nothing for any other.
+  // Winning one puzzle neither earns nor costs stars for any other.
   claim every other: Choice { other == choice or @stars(other) == old @stars(other) }
   claim every shared: Challenge { @shared_stars(shared) == old @shared_stars(shared) }
 

@@ -2,12 +2,6 @@ import test_tabs { css, open_tab }
 
 with test_tabs
 
-test "the street fits on a phone that's held sideways" {
-  tab = open_tab("/")
-  tab.resize(640, 360)
-  expect tab.bounding_box(css(".board")).height <= 360.0
-}
-
 test "in any window the whole street fits, and takes up most of the shorter side" {
   set_time_limit(120s)
   tab = open_tab("/?puzzle=12")

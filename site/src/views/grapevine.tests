@@ -69,19 +69,9 @@ test "a cure comes from Grandma" {
   expect drawn(tab, ".to-content.row-2", "d") == "M116 21 V91 q0 14 -14 14 H88"
 }
 
-test "a diagram with everyone in it fits on a phone" {
-  tab = open_tab("/?puzzle=12")
-  tab.resize(390, 800)
-  shoot(tab, 8.0, 60)
-  shoot(tab, -48.5, 25)
-  expect steps(tab).size == 10 and steps(tab).last() == "Elsa was cured: by Grandma"
-  expect not tab.overflows_horizontally(css("html"))
-    and not tab.overflows_horizontally(css(".vine"))
-}
-
 test "puzzle 12's words aren't cut off on a narrow phone" {
   set_time_limit(120s)
-  (width, height) = each((320, 568), (360, 740), (375, 667))
+  (width, height) = each((320, 568), (360, 740), (375, 667), (390, 800))
   tab = open_tab("/?puzzle=12")
   tab.resize(width, height)
   shoot(tab, 8.0, 60)

@@ -7,7 +7,7 @@ import ./screen { Screen, open_in, wide_windows }
 with test_tabs
 
 test "a first visit in a small wide window shows the street, the prompt, the order and Shoot" {
-  (width, height) = each((844, 390), (900, 700))
+  (width, height) = each((640, 360), (844, 390), (900, 700))
   screen = open_in(width, height, "/")
   expect screen.tab.texts(css(".goal .who")) == ["Ada", "Ben"]
   screen.expect_in_view([".board", ".goal li", "#shoot"])
