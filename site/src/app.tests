@@ -1,7 +1,7 @@
 import test_tabs { css, open_tab, wait }
 
 import ./making { open_workshop, type_place }
-import ./playing { aim_of, greens, place_of, shoot }
+import ./playing { aim_of, greens, place_of, shoot, title, verdict }
 
 with test_tabs
 
@@ -12,6 +12,27 @@ test "the first puzzle opens with only Gus and his lawn green" {
   expect tab.attribute(css(".puck-ada"), "transform") == "translate(-50 120)"
   expect tab.count(css(".puck .mood-green")) == 1 and tab.count(css(".puck-gus .mood-green")) == 1
   expect tab.count(css(".lush")) == 1 and tab.count(css(".lawn-gus.lush")) == 1
+}
+
+test "README.md's first game goes as it says" {
+  set_time_limit(120s)
+  tab = open_tab("/")
+  expect title(tab) == "The New Mower" and tab.texts(css(".goal .who")) == ["Ada", "Ben"]
+  for _ in 0..3 { tab.press("shift+left") }
+  for _ in 0..10 { tab.press("down") }
+  expect aim_of(tab) == ["-15.0°", "30%"]
+  tab.click("Shoot")
+  wait(4s)
+  expect verdict(tab) == ["Green with envy!", "Solved in 1 shot. Par is 1."]
+  expect tab.count(css(".verdict .earned")) == 3
+  expect tab.texts(css(".step b, .step small")) == [
+    "Gus got a mower", "and it all began", "Ada turned green", "caught it from Gus",
+    "Ben turned green", "caught it from Ada",
+  ]
+  tab.click(css(".step b", text: "Ada turned green"))
+  expect greens(tab) == ["gus", "ada"]
+  tab.click("Next puzzle")
+  expect tab.address() == "/?puzzle=2"
 }
 
 test "a newcomer is told how to shoot before each first shot, until a puzzle is won" {
